@@ -1,0 +1,19 @@
+# Notes
+
+## Open questions about the spec
+- **The old Go function wasn't supplied.** payouts/refund.go is written from the spec's description, with those two faults and no others. "Two decimal places" is read as rounding every amount to hundredths, so it books fractions of a yen and drops a dinar's third place. If the real one mistakes yen for cents, its errors are far larger.
+- **What does "each refund" cover?** Here an order has one refund, which is paid in pieces. The search splits the total of those pieces in other ways.
+- **Which conditions can a policy have?** Here they depend only on how much of the goods has been refunded. One that depended on a single piece's reason or date would let the split change the totals.
+- **How was the sale booked?** It's taken to be right: converted at the order's rate and rounded to the seller's smallest unit, with commission on the goods and none on shipping. Only the refund is blamed on the old function.
+
+## Rules that must always hold
+1. Refunding in pieces gives exactly the same totals as refunding the same amount at once.
+2. No fee is returned beyond what was charged, and a fee that's never returned stays charged.
+3. Shipping is refunded only when the policy's condition has been met, and then once, in full.
+4. After a full refund, the seller has no stray gain or loss: they're out the kept fees, and hold only the shipping that the policy lets them keep.
+5. A buyer never gets back more than they paid, and no piece charges the buyer or pays the seller.
+6. Every split in a report adds up to the refund, and the old function really leaves the reported amount behind on it.
+
+## Other rules
+- A refund is converted at the sale's rate, never at a later one.
+- Halves round up.
