@@ -1,0 +1,22 @@
+// The payouts team's old Go function, in payouts/refund.go, which the audit puts on trial.
+// Amounts go in as ten-thousandths of a currency's main unit, and come back as hundredths.
+import glue
+
+pub data Order {
+  goods: Int,
+  shipping: Int,
+  rate_trillionths: Int,
+  commission_millionths: Int,
+  // The share of the goods that has to be refunded before shipping is, or none if it never is.
+  shipping_threshold_millionths: Int?,
+}
+
+pub type Cents = Int where 0 <= it
+
+// What the old function books for one piece.
+pub data Booking { to_buyer: Cents, from_seller: Cents, commission: Cents, has_shipping: Bool }
+
+pub port OldRefund {
+  // Refunds the pieces in turn, on an order with no earlier refund. Fails if an amount overflows.
+  replay(order: Order, pieces: [Int]) readonly -> List<Booking> fails glue.LibraryError
+}

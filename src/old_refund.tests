@@ -1,0 +1,45 @@
+// These pin down the old function, faults included.
+
+// 30.00 of goods and 5.00 of shipping, at a rate of 0.9137, with 10% commission.
+const order = Order {
+  goods: 300_000,
+  shipping: 50_000,
+  rate_trillionths: 913_700_000_000,
+  commission_millionths: 100_000,
+  shipping_threshold_millionths: none,
+}
+
+fn debits(sold: Order, pieces: [Int]) -> List<Int> {
+  OldRefund.replay(sold, pieces).map(booking => booking.from_seller)
+}
+
+test "a single refund is converted, less its commission" {
+  expect OldRefund.replay(order, [300_000])
+    == [Booking { to_buyer: 3000, from_seller: 2467, commission: 274, has_shipping: false }]
+}
+
+test "each piece is rounded alone, so three thirds cost the seller more than the whole" {
+  expect debits(order, [100_000, 100_000, 100_000]) == [823, 823, 823]
+}
+
+test "it books hundredths of a yen" {
+  in_yen = Order { ..order, rate_trillionths: 149_370_000_000_000 }
+  expect debits(in_yen, [100_000]) == [134_433]
+}
+
+test "it drops a dinar's third place" {
+  expect OldRefund.replay(order, [12_340, 12_350]).map(booking => booking.to_buyer) == [123, 124]
+}
+
+test "shipping goes back once, with the piece that reaches the threshold" {
+  at_half = Order { ..order, shipping_threshold_millionths: 500_000 }
+  bookings = OldRefund.replay(at_half, [149_900, 100, 100])
+  expect bookings.map(booking => booking.has_shipping) == [false, true, false]
+  expect bookings[1]
+    == Booking { to_buyer: 501, from_seller: 458, commission: 0, has_shipping: true }
+}
+
+test "an overflow is an error" {
+  huge = Order { ..order, goods: Int.max_value(), rate_trillionths: each(150, 900) * 10.pow(12) }
+  expect debits(huge, [Int.max_value()]) fails glue.LibraryError { .. }
+}
