@@ -1,0 +1,10 @@
+// Sales that several modules' tests use.
+import ./ratio { Ratio }
+import ./sale { Sale, Terms }
+
+// $30.00 of goods and $5.00 of shipping, paid out in euros, less 10% and a kept fee of €0.30.
+pub fn euro_sale() -> Sale {
+  rate = Ratio { numerator: 9137, denominator: 10_000 }
+  Sale.of(Terms { goods: 3000, shipping: 500, kept_fees: 30, rate, commission: 100_000 })
+    else panic("it fits")
+}
