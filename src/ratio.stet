@@ -18,6 +18,7 @@ pub spec fn is_nearest(whole: Int, numerator: Int, denominator: Int) -> Bool {
 // Returns none if the result is too large for an Amount.
 pub fn Ratio.times(self, amount: Amount) -> Amount? {
   claim if result is some(scaled) { is_nearest(scaled, amount * @numerator, @denominator) }
+  claim (result is none) == (2 * amount * @numerator >= (2 * Int.max_value() + 1) * @denominator)
 
   Amount.of(try amount.mul_div(@numerator, @denominator, :half_up))
 }

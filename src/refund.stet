@@ -1,0 +1,100 @@
+// The new refund function. A piece is the difference between the entitlements after it and before
+// it, so each piece makes up for the rounding of those that came earlier.
+import ./entitlement { Reversal, entitlement }
+import ./policy { ShippingCondition, allows_shipping }
+import ./ratio { Amount }
+import ./sale { Sale }
+
+// A refund of some or all of a sale's goods, in the pieces that it's paid in.
+pub type Refund {
+  pub readonly sale: Sale,
+  pub readonly condition: ShippingCondition,
+  pub readonly pieces: List<Amount>,
+  pub readonly total: Amount,
+}
+  claim @total == @pieces.sum()
+  claim @total <= @sale.terms.goods
+
+// Returns none if the pieces come to more than the goods.
+pub fn Refund.of(sale: Sale, condition: ShippingCondition, pieces: [Amount]) -> Refund? {
+  claim (result is none) == (pieces.sum() > sale.terms.goods)
+  claim if result is some(refund) {
+    refund.sale == sale and refund.condition == condition and refund.pieces == pieces
+  }
+
+  var total: Amount = 0
+  for at, piece in pieces {
+    invariant total == pieces[..at].sum() and total <= sale.terms.goods
+
+    if piece > sale.terms.goods - total { return none }
+    total += piece
+  }
+
+  Refund { sale, condition, pieces: copy pieces, total }
+}
+
+// What the refund would reverse if it were paid in one piece.
+pub fn Refund.at_once(self) -> Reversal { entitlement(@sale, @condition, @total) }
+
+// What each piece reverses.
+pub fn Refund.reversals(self) -> List<Reversal> {
+  claim result.size == @pieces.size
+  claim every at, reversal in result { reversal.goods == @pieces[at] }
+
+  // The pieces give exactly the same totals as one refund.
+  claim adds_up_to(result, @at_once())
+
+  // No fee is returned beyond what was charged, and the buyer gets no more than they paid.
+  claim result.sum(reversal => reversal.commission) <= @sale.commission
+  claim result.sum(reversal => reversal.goods) <= @sale.terms.goods
+  claim result.sum(reversal => reversal.shipping) <= @sale.terms.shipping
+
+  // A piece includes shipping only if the pieces up to it meet the policy's condition.
+  claim every at, reversal in result {
+    if reversal.shipping > 0 or reversal.seller_shipping > 0 {
+      allows_shipping(@condition, @pieces[..at + 1].sum(), @sale.terms.goods)
+        and reversal.shipping == @sale.terms.shipping
+    }
+  }
+
+  // No piece pays the seller.
+  claim every reversal in result { reversal.commission <= reversal.seller_goods }
+
+  var reversals = List<Reversal>(), refunded: Amount = 0
+  for at, piece in @pieces {
+    invariant refunded == @pieces[..at].sum() and refunded <= @total
+    invariant adds_up_to(reversals, entitlement(@sale, @condition, refunded))
+
+    reversals.push(reverse_between(@sale, @condition, refunded, refunded + piece))
+    refunded += piece
+  }
+
+  reversals
+}
+
+pub spec fn adds_up_to(parts: [Reversal], whole: Reversal) -> Bool {
+  parts.sum(part => part.goods) == whole.goods
+    and parts.sum(part => part.shipping) == whole.shipping
+    and parts.sum(part => part.seller_goods) == whole.seller_goods
+    and parts.sum(part => part.seller_shipping) == whole.seller_shipping
+    and parts.sum(part => part.commission) == whole.commission
+}
+
+// The piece that takes the total refunded from `from` to `to`.
+fn reverse_between(sale: Sale, condition: ShippingCondition, from: Amount, to: Amount) -> Reversal {
+  require from <= to <= sale.terms.goods
+
+  // No entitlement shrinks as more is refunded, so each difference is an Amount.
+  claim never panics
+  claim result.commission <= result.seller_goods
+
+  earlier = entitlement(sale, condition, from)
+  later = entitlement(sale, condition, to)
+  Reversal {
+    goods: later.goods - earlier.goods,
+    shipping: later.shipping - earlier.shipping,
+    seller_goods: later.seller_goods - earlier.seller_goods,
+    seller_shipping: later.seller_shipping - earlier.seller_shipping,
+    commission: later.commission - earlier.commission,
+  }
+}
