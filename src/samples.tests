@@ -1,4 +1,5 @@
-// Sales that several modules' tests use.
+// Values that several modules' tests use.
+import ./currency { Currency }
 import ./ratio { Ratio }
 import ./sale { Sale, Terms }
 
@@ -8,3 +9,5 @@ pub fn euro_sale() -> Sale {
   Sale.of(Terms { goods: 3000, shipping: 500, kept_fees: 30, rate, commission: 100_000 })
     else panic("it fits")
 }
+
+pub fn currency_of(code: Str) -> Currency { Currency.read(code) else panic("it's a known code") }

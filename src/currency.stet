@@ -1,0 +1,69 @@
+// Currencies, and amounts as people write them.
+import messages
+import ./ratio { Amount, Ratio }
+
+// An amount in a currency's main unit. No currency has more than four decimal places.
+pub type Written = FourPlaces where 0 <= it, "can't be negative"
+pub type FourPlaces = Decimal(4)
+
+// How much of one currency's main unit is paid for one of another's.
+pub type ExchangeRate = TwelvePlaces where 0 < it, "must be more than 0"
+pub type TwelvePlaces = Decimal(12)
+
+pub type Places = Int where 0 <= it <= 4
+pub type Currency { pub readonly code: Text, pub readonly places: Places }
+
+// ISO 4217's currencies. The library gives any other code two places, which would bring back the
+// old function's mistake for a misspelled one.
+const known_codes = """
+  AED AFN ALL AMD ANG AOA ARS AUD AWG AZN BAM BBD BDT BGN BHD BIF BMD BND BOB BOV BRL BSD BTN BWP
+  BYN BZD CAD CDF CHE CHF CHW CLF CLP CNY COP COU CRC CUC CUP CVE CZK DJF DKK DOP DZD EGP ERN ETB
+  EUR FJD FKP GBP GEL GHS GIP GMD GNF GTQ GYD HKD HNL HRK HTG HUF IDR ILS INR IQD IRR ISK JMD JOD
+  JPY KES KGS KHR KMF KPW KRW KWD KYD KZT LAK LBP LKR LRD LSL LYD MAD MDL MGA MKD MMK MNT MOP MRU
+  MUR MVR MWK MXN MXV MYR MZN NAD NGN NIO NOK NPR NZD OMR PAB PEN PGK PHP PKR PLN PYG QAR RON RSD
+  RUB RWF SAR SBD SCR SDG SEK SGD SHP SLE SLL SOS SRD SSP STN SVC SYP SZL THB TJS TMT TND TOP TRY
+  TTD TWD TZS UAH UGX USD USN UYI UYU UYW UZS VED VES VND VUV WST XAF XCD XCG XOF XPF YER ZAR ZMW
+  ZWG ZWL
+  """
+
+pub Currency is Shown {
+  fn text(self) -> Text { @code }
+}
+
+pub Currency is FromText {
+  misfit = "must be an ISO 4217 currency code, such as USD"
+
+  fn read(code: Str) -> Currency? {
+    if not known_codes.words().has(code) { return none }
+    Currency { code, places: Places(messages.decimal_places(code)) }
+  }
+}
+
+// How many ten-thousandths make the smallest unit.
+fn Currency.unit(self) -> Int { 10.pow(4 - @places) }
+
+// Returns none if `written` has more decimal places than the currency does.
+pub fn Currency.amount(self, written: Written) -> Amount? {
+  if written.units % @unit() == 0 { written.units / @unit() } else { none }
+}
+
+// Ten-thousandths hold both real amounts and the old function's hundredths exactly.
+pub fn Currency.ten_thousandths(self, amount: Int) -> i128 { i128(amount) * @unit() }
+
+// The same rate, between the two currencies' smallest units.
+pub fn Currency.rate_to(self, other: Currency, rate: ExchangeRate) -> Ratio {
+  Ratio { numerator: rate.units, denominator: 10.pow(12 + @places - other.places) }
+}
+
+pub fn Currency.format(self, amount: Int) -> Text {
+  @format_ten_thousandths(@ten_thousandths(amount))
+}
+
+// Prints the currency's decimal places, and more only if that's needed to lose nothing.
+pub fn Currency.format_ten_thousandths(self, count: i128) -> Text {
+  (sign, size) = if count < 0 { ("-", -count) } else { ("", count) }
+  var fraction = Int(size % 10_000).zero_pad(4)
+  while fraction.size > @places and fraction.ends_with("0") { _ = fraction.pop() }
+  point = if fraction.is_empty() { "" } else { "." }
+  "{sign}{size / 10_000}{point}{fraction}"
+}
