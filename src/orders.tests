@@ -1,0 +1,77 @@
+const valid = `{"policy": {"refund_shipping": "full_refund"}, "orders": [` + entry_json + "]}"
+
+const entry_json = `{"id": "A", "buyer_currency": "KWD", "seller_currency": "JPY", "rate": 485.2, `
+  + `"goods": 12.345, "shipping": 1.5, "commission_percent": 12.5, "kept_fees": 40, `
+  + `"refund": [2, 0.005]}`
+
+fn parse_with(from: Str, to: Str) -> List<Order> { parse(valid.replace(from, to)) }
+
+test "amounts are read in each currency's smallest unit" {
+  [order] = parse(valid) else panic("there's one order")
+  terms = order.refund.sale.terms
+  expect (terms.goods, terms.shipping, terms.kept_fees, terms.commission)
+    == (12_345, 1500, 40, 125_000)
+  expect order.refund.sale.seller_goods == 5990
+  expect order.refund.pieces == [2000, 5]
+}
+
+fn condition_of(written: Str) -> ShippingCondition {
+  parse_with(`"full_refund"`, written)[0].refund.condition
+}
+
+test "each of the policy's conditions is read" {
+  expect condition_of(`"never"`) == :not_refunded
+  expect condition_of(`"any_refund"`) == :any_refund
+  expect condition_of(`{"at_least_percent": 62.5}`) == :at_least(625_000)
+  expect condition_of(`"full_refund"`) == :full_refund
+  expect condition_of(each(`"sometimes"`, `{"at_least_percent": 101}`)) fails json.Error { .. }
+}
+
+test "an order that can't be right is refused" {
+  expect parse_with("[2,", "[12.341,") fails BadOrder { id: "A", problem: :exceeds_goods }
+  expect parse_with("[2,", "[0,") fails BadOrder { id: "A", problem: :empty_piece }
+  expect parse_with(": 40", ": 40.5") fails BadOrder {
+    problem: :too_many_places("kept_fees", "JPY"),
+    ..,
+  }
+
+  expect parse_with("0.005", "0.0005") fails BadOrder {
+    problem: :too_many_places("refund", "KWD"),
+    ..,
+  }
+
+  expect parse_with(entry_json, "{entry_json}, {entry_json}") fails BadOrder {
+    problem: :repeated_id,
+    ..,
+  }
+
+  expect parse(
+    valid.replace("12.345", "900000000000000").replace("485.2", "20000")
+  ) fails BadOrder { problem: :too_large, .. }
+}
+
+test "a value that's out of range or misspelled is refused, and never rounded" {
+  expect parse_with("JPY", "JYP") fails json.Error { path: "orders[0].seller_currency", .. }
+  expect parse_with("485.2", each("0", "1.0000000000001")) fails json.Error {
+    path: "orders[0].rate",
+    ..,
+  }
+
+  expect parse_with("12.345", each("-1", "12.34501", "1e30")) fails json.Error {
+    path: "orders[0].goods",
+    ..,
+  }
+
+  expect parse_with("12.5", "100.01") fails json.Error { path: "orders[0].commission_percent", .. }
+  expect parse_with("kept_fees", "kept_fee") fails json.Error { .. }
+}
+
+test "damaged input never panics" (position: u16, new_byte: u8?) {
+  var input = copy valid.bytes
+  index = Int(position) % input.size
+  if new_byte is some(byte) { input[index] = byte } else { input.truncate(index) }
+  orders = parse(input) catch _ { return }
+  for order in orders {
+    expect order.refund.reversals().size == order.refund.pieces.size
+  }
+}
