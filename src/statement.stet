@@ -1,0 +1,51 @@
+// What `settle` prints: each piece of an order's refund, and where that leaves the seller.
+import printf
+import unicode
+import ./entitlement { Reversal }
+import ./orders { Order }
+
+pub fn heading(order: Order) -> Text {
+  id = printf.replace_control_chars(order.id)
+  rate = order.rate.text().without_trailing_zeros()
+  refunded = order.buyer.format(order.refund.total)
+  goods = order.buyer.format(order.refund.sale.terms.goods)
+  "Order {id}: {refunded} of {goods} {order.buyer} refunded, at {rate} {order.seller} per {order.buyer}\n"
+}
+
+pub fn text(order: Order) -> Text {
+  (buyer, seller) = (order.buyer.code, order.seller.code)
+  var rows: List<List<Text>> = [
+    ["piece", "goods", "shipping", "to buyer", "converted", "commission", "from seller"],
+    ["", buyer, buyer, buyer, seller, seller, seller],
+  ]
+
+  for at, reversal in order.refund.reversals() { rows.push(row(order, "{at + 1}", reversal)) }
+  total = order.refund.at_once()
+  rows.push(row(order, "total", total))
+
+  heading(order)
+    + unicode.format_table(rows, [:left, :right, :right, :right, :right, :right, :right])
+    + balance(order, total)
+}
+
+fn row(order: Order, label: Str, reversal: Reversal) -> List<Text> {
+  [
+    label,
+    order.buyer.format(reversal.goods),
+    order.buyer.format(reversal.shipping),
+    order.buyer.format(reversal.to_buyer()),
+    order.seller.format(reversal.seller_goods + reversal.seller_shipping),
+    order.seller.format(reversal.commission),
+    order.seller.format(reversal.from_seller()),
+  ]
+}
+
+fn balance(order: Order, total: Reversal) -> Text {
+  sale = order.refund.sale
+  paid = order.seller.format(sale.payout())
+  left = order.seller.format(sale.payout() - total.from_seller())
+  commission = order.seller.format(sale.commission - total.commission)
+  kept_fees = order.seller.format(sale.terms.kept_fees)
+  "The seller was paid {paid} {order.seller}, and is left with {left}.\n"
+    + "The marketplace keeps {commission} of commission and {kept_fees} of other fees.\n"
+}
