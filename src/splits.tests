@@ -1,0 +1,44 @@
+fn collect(
+  total: Count,
+  max_pieces: Count,
+  tries: Count,
+  seed: Int = 1,
+) -> (Coverage, List<List<Amount>>) {
+  var found = List<List<Amount>>()
+  coverage = for_each(total, Search { max_pieces, tries, seed }, split => found.push(split.pieces))
+  (coverage, found)
+}
+
+test "a small refund is split in every way" {
+  (coverage, found) = collect(4, 3, 7)
+  expect coverage == :every_split
+  expect found == [[4], [1, 3], [1, 1, 2], [1, 2, 1], [2, 2], [2, 1, 1], [3, 1]]
+  expect collect(4, 3, 6).0 == :sample
+}
+
+test "n units have 2^(n - 1) different splits" {
+  total = each(1..=10)
+  found = collect(total, Int.max_value(), 512).1
+  expect found.size == 2.pow(total - 1) and Set.of(found).size == found.size
+}
+
+test "a sample has the whole, even shares and tiny pieces" {
+  found = collect(3000, 3, 20).1
+  expect found.size == 20
+  expect found.has([3000]) and found.has([1000, 1000, 1000]) and found.has([2998, 1, 1])
+}
+
+test "the seed decides the sample" {
+  expect collect(3000, 6, 50, 7) == collect(3000, 6, 50, 7)
+  expect collect(3000, 6, 50, 7) != collect(3000, 6, 50, 8)
+}
+
+type Few = Int where 1 <= it <= 60
+
+test "every split adds up, at any size" (total: Count, max_pieces: Few, tries: Few, seed: Int) {
+  (coverage, found) = collect(total, max_pieces, tries, seed)
+  expect if coverage is :sample { found.size == tries } else { 1 <= found.size <= tries }
+  for pieces in found {
+    expect pieces.sum() == total and not pieces.has(0) and pieces.size <= max_pieces
+  }
+}
