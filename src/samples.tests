@@ -1,5 +1,6 @@
 // Values that several modules' tests use.
 import ./currency { Currency }
+import ./orders { Order }
 import ./ratio { Ratio }
 import ./sale { Sale, Terms }
 
@@ -11,3 +12,10 @@ pub fn euro_sale() -> Sale {
 }
 
 pub fn currency_of(code: Str) -> Currency { Currency.read(code) else panic("it's a known code") }
+
+const thirds_json: [u8] = embed "../samples/thirds.json"
+const currencies_json: [u8] = embed "../samples/currencies.json"
+
+pub fn euro_order() -> Order { orders.parse(thirds_json)[0] }
+pub fn yen_order() -> Order { orders.parse(currencies_json)[0] }
+pub fn dinar_order() -> Order { orders.parse(currencies_json)[1] }

@@ -1,0 +1,54 @@
+import ./currency { ExchangeRate, TwelvePlaces }
+import ./policy { ShippingCondition }
+import ./ratio { Millionths }
+import ./refund { Refund }
+import ./sale { Sale, Terms }
+import ./samples { currency_of, dinar_order, euro_order, yen_order }
+
+test "rounding each third costs the seller two cents" {
+  expect Outcome.of(euro_order(), [1000, 1000, 1000])
+    == Outcome { seller_stray: -200, buyer_stray: 0, excess_commission: 0, shipping: :right }
+}
+
+test "three pieces can return more commission than was charged" {
+  // They convert to 27.31, 0.05 and 0.05, whose commissions come to 2.75. The charge was 2.74.
+  expect Outcome.of(euro_order(), [2989, 5, 6])
+    == Outcome { seller_stray: 100, buyer_stray: 0, excess_commission: 100, shipping: :right }
+}
+
+test "a seller in yen is left with a fraction, even by a single piece" {
+  // The seller owes 4480 - 560, and the old function takes 4479.61 - 559.95.
+  expect Outcome.of(yen_order(), [2999]).seller_stray == 3400
+}
+
+test "dropping a dinar's third place can miss the shipping" {
+  // It sees 4.11 + 4.11 + 4.12 of 12.35, so the buyer gets 12.340 and not 13.845.
+  missed = Outcome.of(dinar_order(), [4114, 4114, 4117])
+  expect (missed.shipping, missed.buyer_stray) == (:missed, -15_050)
+}
+
+test "or refund it early" {
+  order = dinar_order()
+  sale = Sale.of(Terms { ..order.refund.sale.terms, goods: 12_344 }) else panic("it fits")
+  refund = Refund.of(sale, :full_refund, [12_340]) else panic("it's within the goods")
+  early = Outcome.of(Order { ..order, refund }, [12_340])
+  expect (early.shipping, early.buyer_stray) == (:early, 15_000)
+}
+
+test "old and new agree where neither fault applies: on one piece, with two places" (
+  piece: u32,
+  unrefunded: u32,
+  shipping: u16,
+  rate_millionths: u32,
+  commission: Millionths,
+  condition: ShippingCondition,
+) {
+  (buyer, seller) = (currency_of("USD"), currency_of("EUR"))
+  rate: ExchangeRate = TwelvePlaces.units((Int(rate_millionths) + 1) * 1_000_000)
+  total: Amount = Int(piece) + 1
+  goods = total + unrefunded
+  terms = Terms { goods, shipping, kept_fees: 30, rate: buyer.rate_to(seller, rate), commission }
+  sale = Sale.of(terms) else panic("it fits")
+  refund = Refund.of(sale, condition, [total]) else panic("it's within the goods")
+  expect Outcome.of(Order { id: "A", buyer, seller, rate, refund }, [total]).is_clean()
+}
