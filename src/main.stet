@@ -1,16 +1,28 @@
 // refunds settle [FILE]
+// refunds audit [FILE] [--max-pieces N] [--tries N] [--seed N]
 //
 // Reads orders from the named file, or from standard input if there's none.
 import cli
 import io
 import json
 import system
+import ./audit { Audit }
+import ./old_refund { OldRefund }
 import ./orders { Order }
+import ./report
+import ./splits { Count, Search }
 import ./statement
 
 // Works out partial refunds that add up.
 type Command =
-  | settle(file: cli.File?)  // print what each piece of each refund reverses
+  | settle(file: cli.File?)               // print what each piece of each refund reverses
+  | audit(file: cli.File?, AuditOptions)  // find splits that the old Go function gets wrong
+
+data AuditOptions {
+  max_pieces: Count = 6,  // split each refund into at most N pieces
+  tries: Count = 10_000,  // try at most N splits of each refund
+  seed: Int = 1,          // choose another sample of splits
+}
 
 Command is cli.Cli
 
@@ -33,14 +45,34 @@ fn print(output: Str) {
   }
 }
 
-fn settle(file: cli.File?) -> u8 {
+fn run_settle(file: cli.File?) -> u8 {
+  claim never uses OldRefund
+
   print(read_orders(file).map(order => statement.text(order)).join("\n"))
   0
 }
 
+fn run_audit(file: cli.File?, options: AuditOptions) -> u8 {
+  search = Search { max_pieces: options.max_pieces, tries: options.tries, seed: options.seed }
+  all_orders = read_orders(file)
+  var affected = 0
+  for order in all_orders {
+    audited = Audit.of(order, search) catch e {
+      fail Failure.bad_input("order {order.id}: the old function failed: {e.message}")
+    }
+
+    if audited is some(found) and not found.is_clean() { affected += 1 }
+    print(report.text(order, audited) + "\n")
+  }
+
+  print(report.summary(affected, all_orders.size))
+  if affected > 0 { 1 } else { 0 }
+}
+
 fn run(command: Command) -> u8 {
   match command {
-    :settle(file) => settle(file)
+    :settle(file) => run_settle(file)
+    :audit(file, options) => run_audit(file, options)
   }
 }
 

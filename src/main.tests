@@ -34,12 +34,55 @@ test "an order's id can't add lines or escapes to a statement" with scenarios {
   })
 }
 
+test "audit reports each harm, and exits with 1" with scenarios {
+  // At once, 0.07 converts to 0.06, less 0.01. Apart, 0.03 and 0.04 convert to 0.07, less nothing.
+  expected = """
+    Order A-1001: 0.07 of 30.00 USD refunded, at 0.9137 EUR per USD
+    New, on any split: buyer gets 0.07 USD, seller pays 0.05 EUR
+    Old, at once:      the same
+    Old, as given:     seller loses 0.02 EUR
+    Old, on 7 splits (all that --max-pieces allows):
+                    splits     worst  pieces
+      seller loses       4  0.02 EUR  0.03 + 0.04
+
+    The old function went wrong on 1 of 1 order.
+
+    """
+
+  with_tool(() => {
+    expect run_command("audit --max-pieces 2", input: refunding("0.04, 0.03"))
+      == CommandResult { exit_code: 1, stdout: expected }
+  })
+}
+
+test "audit exits with 0 if it finds nothing" with scenarios {
+  with_tool(() => {
+    whole = run_command("audit --max-pieces 1", input: refunding("30"))
+    expect whole.exit_code == 0 and whole.stdout.ends_with("on 0 of 1 order.\n")
+    empty = run_command("audit", input: refunding(""))
+    expect empty.exit_code == 0 and empty.stdout.contains("There's nothing to split.")
+  })
+}
+
+test "audit says when an order overflows the old function" with scenarios {
+  huge = refunding("9e14").replace("30.00", "9e14").replace("0.9137", "150")
+  input = huge.replace("EUR", "JPY").replace("0.30", "40")
+  with_tool(() => {
+    expect run_command("settle", input: input).exit_code == 0
+    expect run_command("audit", input: input)
+      == refusal("order A-1001: the old function failed: an amount is too large")
+  })
+}
+
+fn refunding(pieces: Str) -> Text { thirds.replace("10.00, 10.00, 10.00", pieces) }
+
 fn refusal(message: Str) -> CommandResult {
   CommandResult { exit_code: 2, stderr: "refunds: {message}\n" }
 }
 
 test "bad input prints only a message" with scenarios {
   with_tool(() => {
+    expect run_command("audit --tries 0").exit_code == 2
     expect run_command("settle x") == refusal(`"x": no such file or folder`)
     expect run_command("settle", input: thirds.replace("[10.00", "[10.01"))
       == refusal("order A-1001: the refund comes to more than the goods")

@@ -23,6 +23,9 @@ samples=$(dirname "$0")/../samples
 expect_exit 0 "$PROGRAM" settle "$samples/thirds.json"
 expect_text out 'is left with -0.30.'
 
+expect_exit 1 "$PROGRAM" audit "$samples/thirds.json"
+expect_text out '0.05 EUR  11.75 + 5 x 3.65'
+
 expect_exit 2 "$PROGRAM" settle missing
 expect_text err 'no such file or folder'
 
