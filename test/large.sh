@@ -1,0 +1,29 @@
+#!/bin/sh
+# Runs the largest amount that can be read, and a refund in 100,000 pieces, through both commands.
+set -eu
+
+# Takes the goods and the pieces.
+write_order() {
+  cat > in <<END
+{"policy": {"refund_shipping": "full_refund"}, "orders": [{
+  "id": "A", "buyer_currency": "USD", "seller_currency": "EUR", "rate": 0.9137,
+  "goods": $1, "shipping": $1, "commission_percent": 10, "kept_fees": 0.30, "refund": [$2]}]}
+END
+}
+
+run_both() {
+  "$PROGRAM" settle in > out
+  grep -qF 'is left with -0.30.' out
+
+  code=0
+  "$PROGRAM" audit in "$@" > out || code=$?
+  [ "$code" = 1 ]
+}
+
+write_order 922337203685477.58 '922337203685477.57, 0.01'
+run_both
+
+# The old function takes a whole cent for each piece, where 822.33 is owed for them all.
+write_order 1000 "$(yes 0.01 | head -n 100000 | paste -sd, -)"
+run_both --max-pieces 100000 --tries 100
+grep -qF 'seller loses 177.67 EUR' out
