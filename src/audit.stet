@@ -52,19 +52,26 @@ pub data Audit {
   findings: List<Finding>,
 }
 
+// A call to Go costs far more than the work for one split, so splits go there in batches.
+const batch_size = 256
+
+fn try_splits(order: Order, batch: [List<Amount>], edit findings: [Finding]) {
+  for at, outcome in Outcome.of_each(order, batch) {
+    for edit finding in findings { finding.record(finding.harm.size(order, outcome), batch[at]) }
+  }
+}
+
 // Returns none if nothing was refunded.
 pub fn Audit.of(order: Order, search: Search) -> Audit? {
   total = try Count.of(order.refund.total)
-  var findings = Harm.all.map(harm => Finding { harm }), tried = 0
+  var findings = Harm.all.map(harm => Finding { harm }), tried = 0, batch = List<List<Amount>>()
   coverage = splits.for_each(total, search, split => {
-    outcome = Outcome.of(order, split.pieces)
-    for edit finding in findings {
-      finding.record(finding.harm.size(order, outcome), split.pieces)
-    }
-
     tried += 1
+    batch.push(split.pieces)
+    if batch.size == batch_size { try_splits(order, replace(edit batch, []), edit findings) }
   })
 
+  try_splits(order, batch, edit findings)
   findings.retain(finding => finding.count > 0)
   as_given = Outcome.of(order, order.refund.pieces)
   Audit { as_given, at_once: Outcome.of(order, [total]), coverage, tried, findings }

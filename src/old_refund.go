@@ -3,8 +3,20 @@ package main
 
 import "refunds/payouts"
 
-// Replay refunds the pieces in turn, on an order with no earlier refund.
-func Replay(order Order, pieces []Int) ([]Booking, error) {
+// Replay refunds each split's pieces in turn, on a fresh order.
+func Replay(order Order, splits [][]Int) ([][]Booking, error) {
+	results := make([][]Booking, len(splits))
+	for index, pieces := range splits {
+		bookings, err := replaySplit(order, pieces)
+		if err != nil {
+			return nil, err
+		}
+		results[index] = bookings
+	}
+	return results, nil
+}
+
+func replaySplit(order Order, pieces []Int) ([]Booking, error) {
 	old := payouts.Order{
 		Goods:      payouts.ToCents(int64(order.Goods)),
 		Shipping:   payouts.ToCents(int64(order.Shipping)),

@@ -17,6 +17,6 @@ pub type Cents = Int where 0 <= it
 pub data Booking { to_buyer: Cents, from_seller: Cents, commission: Cents, has_shipping: Bool }
 
 pub port OldRefund {
-  // Refunds the pieces in turn, on an order with no earlier refund. Fails if an amount overflows.
-  replay(order: Order, pieces: [Int]) readonly -> List<Booking> fails glue.LibraryError
+  // Refunds each split's pieces in turn, on a fresh order. Fails if an amount overflows.
+  replay(order: Order, splits: [List<Int>]) readonly -> List<List<Booking>> fails glue.LibraryError
 }

@@ -9,12 +9,14 @@ const order = Order {
   shipping_threshold_millionths: none,
 }
 
+fn replay(sold: Order, pieces: [Int]) -> List<Booking> { OldRefund.replay(sold, [copy pieces])[0] }
+
 fn debits(sold: Order, pieces: [Int]) -> List<Int> {
-  OldRefund.replay(sold, pieces).map(booking => booking.from_seller)
+  replay(sold, pieces).map(booking => booking.from_seller)
 }
 
 test "a single refund is converted, less its commission" {
-  expect OldRefund.replay(order, [300_000])
+  expect replay(order, [300_000])
     == [Booking { to_buyer: 3000, from_seller: 2467, commission: 274, has_shipping: false }]
 }
 
@@ -28,12 +30,12 @@ test "it books hundredths of a yen" {
 }
 
 test "it drops a dinar's third place" {
-  expect OldRefund.replay(order, [12_340, 12_350]).map(booking => booking.to_buyer) == [123, 124]
+  expect replay(order, [12_340, 12_350]).map(booking => booking.to_buyer) == [123, 124]
 }
 
 test "shipping goes back once, with the piece that reaches the threshold" {
   at_half = Order { ..order, shipping_threshold_millionths: 500_000 }
-  bookings = OldRefund.replay(at_half, [149_900, 100, 100])
+  bookings = replay(at_half, [149_900, 100, 100])
   expect bookings.map(booking => booking.has_shipping) == [false, true, false]
   expect bookings[1]
     == Booking { to_buyer: 501, from_seller: 458, commission: 0, has_shipping: true }

@@ -1,4 +1,4 @@
-// Runs the old function on one sequence of pieces, and measures it against the entitlement.
+// Runs the old function on sequences of pieces, and measures each against the entitlement.
 import ./old_refund { Booking, OldRefund }
 import ./orders { Order }
 import ./ratio { Amount }
@@ -19,11 +19,19 @@ pub fn Outcome.is_clean(self) -> Bool {
   self == Outcome { seller_stray: 0, buyer_stray: 0, excess_commission: 0, shipping: :right }
 }
 
-// Fails with a glue.LibraryError if the order is too large for the old function.
 pub fn Outcome.of(order: Order, pieces: [Amount]) -> Outcome {
-  require pieces.sum() == order.refund.total
+  Outcome.of_each(order, [copy pieces])[0]
+}
 
-  bookings = OldRefund.replay(old_order(order), pieces.map(piece => as_written(order, piece)))
+// Makes one call to Go. Fails with a glue.LibraryError if the order is too large for it.
+pub fn Outcome.of_each(order: Order, splits: [List<Amount>]) -> List<Outcome> {
+  written = splits.map(pieces => pieces.map(piece => as_written(order, piece)))
+  bookings = OldRefund.replay(old_order(order), written)
+  List.filled_by(splits.size, at => judge(order, splits[at], bookings[at]))
+}
+
+fn judge(order: Order, pieces: [Amount], bookings: [Booking]) -> Outcome {
+  require pieces.sum() == order.refund.total and bookings.size == pieces.size
 
   // The new function's pieces add up to this however they're split, so it needn't be run on them.
   owed = order.refund.at_once()
