@@ -1,6 +1,6 @@
 // What everyone is owed in all, once some amount of a sale's goods has been refunded.
 import ./policy { ShippingCondition, allows_shipping }
-import ./ratio { Amount, share_of }
+import ./ratio { Amount, is_nearest, share_of }
 import ./sale { Sale, is_commission, is_converted }
 
 // The parts of a sale that are undone, by one piece of a refund or by several together.
@@ -34,6 +34,14 @@ pub fn entitlement(sale: Sale, condition: ShippingCondition, refunded: Amount) -
   // No fee is returned beyond what was charged.
   claim result.commission <= sale.commission
 
+  // Apart from shipping, the seller pays within one smallest unit of the unrounded amount.
+  spec unit = sale.terms.rate.denominator * 1_000_000
+  spec unrounded = refunded * sale.terms.rate.numerator * (1_000_000 - sale.terms.commission)
+  claim -unit <= (result.from_seller() - result.seller_shipping) * unit - unrounded <= unit
+
+  // The buyer gets back no more than they paid.
+  claim refunded <= result.to_buyer() <= sale.terms.goods + sale.terms.shipping
+
   // A full refund leaves the seller nothing but any shipping that they keep, less the kept fees.
   claim if refunded == sale.terms.goods {
     sale.payout() - result.from_seller()
@@ -41,14 +49,46 @@ pub fn entitlement(sale: Sale, condition: ShippingCondition, refunded: Amount) -
   }
 
   seller_goods = sale.terms.rate.times(refunded) else panic("all of the goods were converted")
+
+  // This is a share of the rounded amount. Rounded separately, the commission could step up on a
+  // piece where the goods don't, and that piece would pay the seller.
+  commission = share_of(seller_goods, sale.terms.commission)
+  proof two_roundings_stay_close(
+    refunded * sale.terms.rate.numerator,
+    sale.terms.rate.denominator,
+    sale.terms.commission,
+    seller_goods,
+    commission,
+  )
+
   has_shipping = condition.is_met(refunded, sale.terms.goods)
   Reversal {
     goods: refunded,
     shipping: if has_shipping { sale.terms.shipping } else { 0 },
     seller_goods,
     seller_shipping: if has_shipping { sale.seller_shipping } else { 0 },
-    // This is a share of the rounded amount. Rounded separately, the commission could step up on a
-    // piece where the goods don't, and that piece would pay the seller.
-    commission: share_of(seller_goods, sale.terms.commission),
+    commission,
   }
+}
+
+// Converting the goods and taking commission from them each add at most half a unit of error.
+proof fn two_roundings_stay_close(
+  numerator: Int,
+  denominator: Int,
+  share: Int,
+  goods: Int,
+  commission: Int,
+) {
+  require denominator >= 1 and 0 <= share <= 1_000_000
+  require is_nearest(goods, numerator, denominator) and is_commission(commission, goods, share)
+
+  spec unit = denominator * 1_000_000
+  claim -unit <= (goods - commission) * unit - numerator * (1_000_000 - share) <= unit
+
+  goods_error = 2 * (goods * denominator - numerator)
+  mul_monotonic(-denominator, goods_error, 1_000_000 - share)
+  mul_monotonic(goods_error, denominator, 1_000_000 - share)
+  commission_error = 2 * (commission * 1_000_000 - goods * share)
+  mul_monotonic(-1_000_000, commission_error, denominator)
+  mul_monotonic(commission_error, 1_000_000, denominator)
 }

@@ -34,6 +34,13 @@ pub spec fn is_commission(commission: Int, seller_goods: Int, millionths: Int) -
 pub fn Sale.of(terms: Terms) -> Sale? {
   claim if result is some(sale) { sale.terms == terms }
 
+  // A sale is accepted if its exact total fits, with a unit to spare for rounding.
+  spec total = terms.goods + terms.shipping
+  claim if total <= Int.max_value()
+      and total * terms.rate.numerator <= (Int.max_value() - 1) * terms.rate.denominator {
+    result is not none
+  }
+
   seller_goods = try terms.rate.times(terms.goods)
   seller_shipping = try terms.rate.times(terms.shipping)
   _ = try terms.goods.checked_add(terms.shipping)
