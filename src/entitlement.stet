@@ -85,9 +85,12 @@ proof fn two_roundings_stay_close(
   spec unit = denominator * 1_000_000
   claim -unit <= (goods - commission) * unit - numerator * (1_000_000 - share) <= unit
 
+  // The seller bears only their own share of the conversion's error.
   goods_error = 2 * (goods * denominator - numerator)
   mul_monotonic(-denominator, goods_error, 1_000_000 - share)
   mul_monotonic(goods_error, denominator, 1_000_000 - share)
+
+  // They bear all of the commission's, which is scaled here to the same denominator.
   commission_error = 2 * (commission * 1_000_000 - goods * share)
   mul_monotonic(-1_000_000, commission_error, denominator)
   mul_monotonic(commission_error, 1_000_000, denominator)

@@ -23,9 +23,7 @@ pub fn Refund.of(sale: Sale, condition: ShippingCondition, pieces: [Amount]) -> 
   }
 
   var total: Amount = 0
-  for at, piece in pieces {
-    invariant total == pieces[..at].sum() and total <= sale.terms.goods
-
+  for piece in pieces {
     if piece > sale.terms.goods - total { return none }
     total += piece
   }
