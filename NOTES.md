@@ -17,3 +17,10 @@
 ## Other rules
 - A refund is converted at the sale's rate, never at a later one.
 - Halves round up.
+- Goods and shipping are converted and rounded separately.
+- Shipping is never refunded before some goods are, even under `at_least_percent` 0.
+- The seller bears the kept fees, so a full refund can leave them below zero.
+- One bad order refuses the whole input: a repeated id, an unknown field or currency, an amount with more places than its currency, a piece of zero, or pieces that exceed the goods. An empty `refund` is allowed.
+- An amount has to fit 64 bits as ten-thousandths, which is about 922 trillion, and a converted sale has to fit 64 bits as the seller's smallest unit.
+- If an order overflows the old function's cents, the audit stops there and exits with 2.
+- "Commission over-returned" counts only what exceeds the whole sale's commission. A smaller excess on a partial refund shows in the seller's gain or loss.
