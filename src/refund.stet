@@ -32,7 +32,11 @@ pub fn Refund.of(sale: Sale, condition: ShippingCondition, pieces: [Amount]) -> 
 }
 
 // What the refund would reverse if it were paid in one piece.
-pub fn Refund.at_once(self) -> Reversal { entitlement(@sale, @condition, @total) }
+pub fn Refund.at_once(self) -> Reversal {
+  claim result == entitlement(@sale, @condition, @pieces.sum())
+
+  entitlement(@sale, @condition, @total)
+}
 
 // What each piece reverses.
 pub fn Refund.reversals(self) -> List<Reversal> {
@@ -41,6 +45,11 @@ pub fn Refund.reversals(self) -> List<Reversal> {
 
   // The pieces give exactly the same totals as one refund.
   claim adds_up_to(result, @at_once())
+
+  // So do the pieces up to each point, since the refund may have stopped there for a while.
+  claim every count in 0..=result.size {
+    adds_up_to(result[..count], entitlement(@sale, @condition, @pieces[..count].sum()))
+  }
 
   // No fee is returned beyond what was charged, and the buyer gets no more than they paid.
   claim result.sum(reversal => reversal.commission) <= @sale.commission
@@ -52,6 +61,16 @@ pub fn Refund.reversals(self) -> List<Reversal> {
     if reversal.shipping > 0 or reversal.seller_shipping > 0 {
       allows_shipping(@condition, @pieces[..at + 1].sum(), @sale.terms.goods)
         and reversal.shipping == @sale.terms.shipping
+    }
+  }
+
+  // The first piece that meets the condition has all of the shipping, and no other has any.
+  claim every at, reversal in result {
+    if is_first_to_allow_shipping(self, at) {
+      reversal.shipping == @sale.terms.shipping
+        and reversal.seller_shipping == @sale.seller_shipping
+    } else {
+      reversal.shipping == 0 and reversal.seller_shipping == 0
     }
   }
 
@@ -68,6 +87,23 @@ pub fn Refund.reversals(self) -> List<Reversal> {
   }
 
   reversals
+}
+
+// Adding pieces at the end never changes those that were already paid.
+pub proof fn paid_pieces_never_change(earlier: Refund, later: Refund) {
+  require earlier.sale == later.sale and earlier.condition == later.condition
+  require earlier.pieces.is_prefix_of(later.pieces)
+
+  claim earlier.reversals().is_prefix_of(later.reversals())
+}
+
+pub spec fn is_first_to_allow_shipping(refund: Refund, at: Int) -> Bool {
+  goods = refund.sale.terms.goods
+  0 <= at < refund.pieces.size
+    and allows_shipping(refund.condition, refund.pieces[..at + 1].sum(), goods)
+    and every count in 0..=at {
+      not allows_shipping(refund.condition, refund.pieces[..count].sum(), goods)
+    }
 }
 
 pub spec fn adds_up_to(parts: [Reversal], whole: Reversal) -> Bool {

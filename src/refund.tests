@@ -25,6 +25,13 @@ test "shipping goes back once, with the piece that meets the condition" {
   expect shipping_by_quarter(:full_refund) == [0, 0, 0, 500]
 }
 
+test "a new piece leaves the earlier ones as they were paid" {
+  condition = each(ShippingCondition.any_refund, :at_least(500_000), :full_refund)
+  pieces: List<Amount> = [1000, 499, 1, 5, 1495]
+  paid = each(0..pieces.size)
+  expect reversals_of(condition, pieces[..paid]) == reversals_of(condition, pieces)[..paid]
+}
+
 expect reversals_of(:any_refund, []) == []
 expect Refund.of(euro_sale(), :any_refund, [3000, 1]) is none
 expect Refund.of(euro_sale(), :any_refund, [1, Int.max_value()]) is none
