@@ -1,6 +1,6 @@
 // What everyone is owed in all, once some amount of a sale's goods has been refunded.
 import ./policy { ShippingCondition, allows_shipping }
-import ./ratio { Amount, is_nearest, share_of }
+import ./ratio { Amount, Ratio, is_nearest, share_of }
 import ./sale { Sale, is_commission, is_converted }
 
 // The parts of a sale that are undone, by one piece of a refund or by several together.
@@ -17,7 +17,12 @@ pub data Reversal {
 
 pub fn Reversal.to_buyer(self) -> Int { @goods + @shipping }
 
-pub fn Reversal.from_seller(self) -> Int { @seller_goods + @seller_shipping - @commission }
+pub fn Reversal.from_seller(self) -> Int {
+  // The seller and the marketplace pay for all that's undone, and for nothing else.
+  claim result + @commission == @seller_goods + @seller_shipping
+
+  @seller_goods + @seller_shipping - @commission
+}
 
 pub fn entitlement(sale: Sale, condition: ShippingCondition, refunded: Amount) -> Reversal {
   require refunded <= sale.terms.goods
@@ -39,8 +44,12 @@ pub fn entitlement(sale: Sale, condition: ShippingCondition, refunded: Amount) -
   spec unrounded = refunded * sale.terms.rate.numerator * (1_000_000 - sale.terms.commission)
   claim -unit <= (result.from_seller() - result.seller_shipping) * unit - unrounded <= unit
 
-  // The buyer gets back no more than they paid.
+  // The buyer gets back the goods and any shipping, and no more than they paid.
+  claim result.to_buyer() == refunded + result.shipping
   claim refunded <= result.to_buyer() <= sale.terms.goods + sale.terms.shipping
+
+  // No refund, however large, leaves the seller out more than the kept fees.
+  claim sale.payout() - result.from_seller() >= -sale.terms.kept_fees
 
   // A full refund leaves the seller nothing but any shipping that they keep, less the kept fees.
   claim if refunded == sale.terms.goods {
@@ -59,6 +68,13 @@ pub fn entitlement(sale: Sale, condition: ShippingCondition, refunded: Amount) -
     sale.terms.commission,
     seller_goods,
     commission,
+  )
+
+  proof conversion_keeps_order(
+    refunded, sale.terms.goods, sale.terms.rate, seller_goods, sale.seller_goods,
+  )
+  proof commission_keeps_order(
+    seller_goods, sale.seller_goods, sale.terms.commission, commission, sale.commission,
   )
 
   has_shipping = condition.is_met(refunded, sale.terms.goods)
@@ -94,4 +110,22 @@ proof fn two_roundings_stay_close(
   commission_error = 2 * (commission * 1_000_000 - goods * share)
   mul_monotonic(-1_000_000, commission_error, denominator)
   mul_monotonic(commission_error, 1_000_000, denominator)
+}
+
+// A part never converts to more than the whole does.
+proof fn conversion_keeps_order(part: Int, whole: Int, rate: Ratio, of_part: Int, of_whole: Int) {
+  require part <= whole
+    and is_converted(of_part, part, rate)
+    and is_converted(of_whole, whole, rate)
+
+  claim of_part <= of_whole
+  claim if part == whole { of_part == of_whole }
+}
+
+// Neither the commission on a part nor the seller's share of it is more than on the whole.
+proof fn commission_keeps_order(part: Int, whole: Int, share: Int, on_part: Int, on_whole: Int) {
+  require part <= whole and 0 <= share <= 1_000_000
+  require is_commission(on_part, part, share) and is_commission(on_whole, whole, share)
+
+  claim on_part <= on_whole and part - on_part <= whole - on_whole
 }

@@ -40,6 +40,7 @@ pub fn Refund.at_once(self) -> Reversal {
 
 // What each piece reverses.
 pub fn Refund.reversals(self) -> List<Reversal> {
+  claim never panics
   claim result.size == @pieces.size
   claim every at, reversal in result { reversal.goods == @pieces[at] }
 

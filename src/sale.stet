@@ -55,5 +55,7 @@ pub fn Sale.of(terms: Terms) -> Sale? {
 
 // What the seller received. It's negative if the fees came to more than the sale.
 pub fn Sale.payout(self) -> Int {
+  claim result + @commission + @terms.kept_fees == @seller_goods + @seller_shipping
+
   @seller_goods + @seller_shipping - @commission - @terms.kept_fees
 }
