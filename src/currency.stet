@@ -42,16 +42,51 @@ pub Currency is FromText {
 // How many ten-thousandths make the smallest unit.
 fn Currency.unit(self) -> Int { 10.pow(4 - @places) }
 
+// How many of the smallest unit make the main one. This doesn't use `unit`, which it checks.
+pub spec fn Currency.per_main_unit(self) -> Int {
+  match @places {
+    0 => 1
+    1 => 10
+    2 => 100
+    3 => 1000
+    else => 10_000
+  }
+}
+
+// Whether `amount` of the smallest unit is worth exactly these ten-thousandths of the main one.
+pub spec fn Currency.is_worth(self, amount: Int, ten_thousandths: Int) -> Bool {
+  amount * 10_000 == ten_thousandths * @per_main_unit()
+}
+
+// Whether `ratio` takes this currency's smallest units to the other's just as `rate` takes its main
+// units to the other's.
+pub spec fn Currency.is_same_rate(self, other: Currency, rate: ExchangeRate, ratio: Ratio) -> Bool {
+  ratio.numerator * @per_main_unit() * 1_000_000_000_000
+    == ratio.denominator * rate.units * other.per_main_unit()
+}
+
 // Returns none if `written` has more decimal places than the currency does.
 pub fn Currency.amount(self, written: Written) -> Amount? {
+  claim never panics
+  claim if result is some(amount) { @is_worth(amount, written.units) }
+  claim (result is none) == (written.units * @per_main_unit() % 10_000 != 0)
+
   if written.units % @unit() == 0 { written.units / @unit() } else { none }
 }
 
 // Ten-thousandths hold both real amounts and the old function's hundredths exactly.
-pub fn Currency.ten_thousandths(self, amount: Int) -> i128 { i128(amount) * @unit() }
+pub fn Currency.ten_thousandths(self, amount: Int) -> i128 {
+  claim never panics
+  claim @is_worth(amount, result)
+
+  i128(amount) * @unit()
+}
 
 // The same rate, between the two currencies' smallest units.
 pub fn Currency.rate_to(self, other: Currency, rate: ExchangeRate) -> Ratio {
+  claim never panics
+  claim @is_same_rate(other, rate, result)
+
   Ratio { numerator: rate.units, denominator: 10.pow(12 + @places - other.places) }
 }
 
