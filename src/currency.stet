@@ -58,6 +58,11 @@ pub spec fn Currency.is_worth(self, amount: Int, ten_thousandths: Int) -> Bool {
   amount * 10_000 == ten_thousandths * @per_main_unit()
 }
 
+// Whether `written` is a whole number of the smallest unit.
+pub spec fn Currency.is_whole(self, written: Written) -> Bool {
+  written.units * @per_main_unit() % 10_000 == 0
+}
+
 // Whether `ratio` takes this currency's smallest units to the other's just as `rate` takes its main
 // units to the other's.
 pub spec fn Currency.is_same_rate(self, other: Currency, rate: ExchangeRate, ratio: Ratio) -> Bool {
@@ -69,7 +74,7 @@ pub spec fn Currency.is_same_rate(self, other: Currency, rate: ExchangeRate, rat
 pub fn Currency.amount(self, written: Written) -> Amount? {
   claim never panics
   claim if result is some(amount) { @is_worth(amount, written.units) }
-  claim (result is none) == (written.units * @per_main_unit() % 10_000 != 0)
+  claim (result is not none) == @is_whole(written)
 
   if written.units % @unit() == 0 { written.units / @unit() } else { none }
 }

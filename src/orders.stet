@@ -2,9 +2,9 @@
 import json { Json }
 import ./currency { Currency, ExchangeRate, FourPlaces, Written }
 import ./policy { ShippingCondition }
-import ./ratio { Amount }
+import ./ratio { Amount, Ratio, is_nearest }
 import ./refund { Refund }
-import ./sale { Sale, Terms }
+import ./sale { Sale, Terms, is_converted }
 
 pub data Order { id: Text, buyer: Currency, seller: Currency, rate: ExchangeRate, refund: Refund }
 
@@ -38,11 +38,39 @@ data Entry {
 }
 
 // Fails with a json.Error or a BadOrder. One bad order refuses the whole input.
-pub fn parse(source: [u8]) -> List<Order> {
-  input = json.decode_strict<Input>(source)
-  condition = input.policy.refund_shipping.condition()
+pub fn parse(source: [u8]) -> List<Order> { json.decode_strict<Input>(source).checked_orders() }
+
+fn Input.checked_orders(self) -> List<Order> {
+  claim if succeeds {
+    result.size == @orders.size and every at, order in result {
+      is_as_written(order, @orders[at])
+        and is_same_condition(order.refund.condition, @policy.refund_shipping)
+    }
+  }
+
+  // No order can be refunded twice.
+  claim if succeeds {
+    every later in 0..result.size {
+      every earlier in 0..later { result[earlier].id != result[later].id }
+    }
+  }
+
+  // The input is only refused for an id that's there twice, or for an entry that's refused alone.
+  claim if fails BadOrder { id, problem } {
+    if problem is :repeated_id {
+      @orders.count(entry => entry.id == id) >= 2
+    } else {
+      any entry in @orders {
+        entry.id == id and entry.order(@policy.refund_shipping.condition()) fails _
+      }
+    }
+  }
+
+  condition = @policy.refund_shipping.condition()
   var orders = List<Order>(), ids = Set<Text>()
-  for entry in input.orders {
+  for at, entry in @orders {
+    invariant every id in ids { @orders[..at].count(earlier => earlier.id == id) >= 1 }
+
     // An order that was listed twice could be refunded twice.
     if ids.has(entry.id) { fail BadOrder { id: entry.id, problem: :repeated_id } }
     ids.add(entry.id)
@@ -51,6 +79,38 @@ pub fn parse(source: [u8]) -> List<Order> {
   }
 
   orders
+}
+
+spec fn is_same_condition(condition: ShippingCondition, written: WrittenCondition) -> Bool {
+  match condition {
+    :not_refunded => written is :not_refunded
+    :any_refund => written is :any_refund
+    :at_least(share) => written is :at_least_percent(percent) and is_same_share(share, percent)
+    :full_refund => written is :full_refund
+  }
+}
+
+spec fn is_same_share(millionths: Int, percent: Percent) -> Bool {
+  millionths * (100 * 10_000) == percent.units * 1_000_000
+}
+
+// Whether the order has the entry's amounts exactly, each in its own currency.
+spec fn is_as_written(order: Order, entry: Entry) -> Bool {
+  (buyer, seller) = (entry.buyer_currency, entry.seller_currency)
+  terms = order.refund.sale.terms
+  order.id == entry.id
+    and order.buyer == buyer
+    and order.seller == seller
+    and order.rate == entry.rate
+    and buyer.is_same_rate(seller, entry.rate, terms.rate)
+    and buyer.is_worth(terms.goods, entry.goods.units)
+    and buyer.is_worth(terms.shipping, entry.shipping.units)
+    and seller.is_worth(terms.kept_fees, entry.kept_fees.units)
+    and is_same_share(terms.commission, entry.commission_percent)
+    and order.refund.pieces.size == entry.refund.size
+    and every at, piece in order.refund.pieces {
+      piece > 0 and buyer.is_worth(piece, entry.refund[at].units)
+    }
 }
 
 fn WrittenCondition.condition(self) -> ShippingCondition {
@@ -63,6 +123,30 @@ fn WrittenCondition.condition(self) -> ShippingCondition {
 }
 
 fn Entry.order(self, condition: ShippingCondition) -> Order {
+  claim never panics
+  claim if succeeds {
+    is_as_written(result, self) and result.refund.condition == condition
+  }
+
+  // In the numbers that were written, the sale and the refund are converted to the nearest of the
+  // seller's smallest units, however many places either currency has.
+  spec refunded = @refund.sum(piece => piece.units)
+  claim if succeeds {
+    @converts_to(@goods.units, result.refund.sale.seller_goods)
+      and @converts_to(@shipping.units, result.refund.sale.seller_shipping)
+      and @converts_to(refunded, result.refund.at_once().seller_goods)
+  }
+
+  // An order is only refused for a fault that it has.
+  claim never fails :repeated_id
+  claim if fails :too_many_places(_, _) { not @has_whole_amounts() }
+  claim if fails :empty_piece {
+    any piece in @refund { piece == 0 }
+  }
+
+  claim if fails :exceeds_goods { refunded > @goods.units }
+  claim if fails :too_large { not @has_room() }
+
   terms = Terms {
     goods: amount_in(@buyer_currency, @goods, "goods"),
     shipping: amount_in(@buyer_currency, @shipping, "shipping"),
@@ -74,8 +158,33 @@ fn Entry.order(self, condition: ShippingCondition) -> Order {
   sale = Sale.of(terms) else fail Problem.too_large
   pieces = @refund.map(piece => amount_in(@buyer_currency, piece, "refund"))
   if pieces.has(0) { fail Problem.empty_piece }
+  proof sums_have_same_worth(@buyer_currency, pieces, @refund)
   refund = Refund.of(sale, condition, pieces) else fail Problem.exceeds_goods
+  proof converts_as_written(self, terms.rate, terms.goods, @goods.units, sale.seller_goods)
+  proof converts_as_written(self, terms.rate, terms.shipping, @shipping.units, sale.seller_shipping)
+  proof converts_as_written(self, terms.rate, refund.total, refunded, refund.at_once().seller_goods)
   Order { id: @id, buyer: @buyer_currency, seller: @seller_currency, rate: @rate, refund }
+}
+
+// Whether these ten-thousandths of the buyer's currency come to `converted` at the written rate.
+spec fn Entry.converts_to(self, ten_thousandths: Int, converted: Int) -> Bool {
+  exact = ten_thousandths * @rate.units * @seller_currency.per_main_unit()
+  is_nearest(converted, exact, 10_000 * 1_000_000_000_000)
+}
+
+spec fn Entry.has_whole_amounts(self) -> Bool {
+  @buyer_currency.is_whole(@goods)
+    and @buyer_currency.is_whole(@shipping)
+    and @seller_currency.is_whole(@kept_fees)
+    and every piece in @refund { @buyer_currency.is_whole(piece) }
+}
+
+// Whether the sale's total fits an Int in both currencies, with a unit to spare for rounding.
+spec fn Entry.has_room(self) -> Bool {
+  total = @goods.units + @shipping.units
+  total * @buyer_currency.per_main_unit() <= Int.max_value() * 10_000
+    and total * @rate.units * @seller_currency.per_main_unit()
+      <= (Int.max_value() - 1) * 10_000 * 1_000_000_000_000
 }
 
 fn amount_in(currency: Currency, written: Written, field: Str) -> Amount {
@@ -92,4 +201,27 @@ pub fn BadOrder.message(self) -> Text {
   }
 
   "order {@id}: {reason}"
+}
+
+proof fn sums_have_same_worth(currency: Currency, amounts: [Amount], written: [Written]) {
+  require amounts.size == written.size
+  require every at, amount in amounts { currency.is_worth(amount, written[at].units) }
+
+  claim currency.is_worth(amounts.sum(), written.sum(each => each.units))
+
+  if amounts.size > 0 { sums_have_same_worth(currency, amounts[1..], written[1..]) }
+}
+
+// Scaling the amount and the rate to smallest units doesn't change the exact converted amount.
+proof fn converts_as_written(entry: Entry, rate: Ratio, amount: Int, written: Int, converted: Int) {
+  require entry.buyer_currency.is_same_rate(entry.seller_currency, entry.rate, rate)
+  require entry.buyer_currency.is_worth(amount, written) and is_converted(converted, amount, rate)
+
+  claim entry.converts_to(written, converted)
+
+  scale = 10_000 * 1_000_000_000_000
+  exact = written * entry.rate.units * entry.seller_currency.per_main_unit()
+  prove amount * rate.numerator * scale == exact * rate.denominator
+  prove (converted * scale - exact) * rate.denominator
+    == (converted * rate.denominator - amount * rate.numerator) * scale
 }
