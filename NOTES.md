@@ -23,4 +23,5 @@
 - One bad order refuses the whole input: a repeated id, an unknown field or currency, an amount with more places than its currency, a piece of zero, or pieces that exceed the goods. An empty `refund` is allowed.
 - An amount has to fit 64 bits as ten-thousandths, which is about 922 trillion, and a converted sale has to fit 64 bits as the seller's smallest unit.
 - If an order overflows the old function's cents, the audit stops there and exits with 2.
+- "Shipping refunded early" is what the old function paid, in hundredths. "Shipping not refunded" is what was owed, and includes shipping that it rounds to nothing.
 - "Commission over-returned" counts only what exceeds the whole sale's commission. A smaller excess on a partial refund shows in the seller's gain or loss.

@@ -26,7 +26,7 @@ pub fn Harm.size(self, order: Order, outcome: Outcome) -> i128 {
     :buyer_gain => max(outcome.buyer_stray, 0)
     :buyer_loss => max(-outcome.buyer_stray, 0)
     :excess_commission => outcome.excess_commission
-    :early_shipping => if outcome.shipping is :early { shipping } else { 0 }
+    :early_shipping => if outcome.shipping is :early(paid) { paid } else { 0 }
     :missed_shipping => if outcome.shipping is :missed { shipping } else { 0 }
   }
 }

@@ -30,15 +30,16 @@ func replaySplit(order Order, pieces []Int) ([]Booking, error) {
 
 	bookings := make([]Booking, len(pieces))
 	for index, piece := range pieces {
-		booking, err := old.Refund(payouts.ToCents(int64(piece)))
+		goods := payouts.ToCents(int64(piece))
+		booking, err := old.Refund(goods)
 		if err != nil {
 			return nil, err
 		}
 		bookings[index] = Booking{
-			ToBuyer:     Int(booking.ToBuyer),
-			FromSeller:  Int(booking.FromSeller),
-			Commission:  Int(booking.Commission),
-			HasShipping: booking.HasShipping,
+			ToBuyer:    Int(booking.ToBuyer),
+			FromSeller: Int(booking.FromSeller),
+			Commission: Int(booking.Commission),
+			Shipping:   Int(booking.ToBuyer - goods),
 		}
 	}
 	return bookings, nil

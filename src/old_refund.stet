@@ -13,8 +13,8 @@ pub data Order {
 
 pub type Cents = Int where 0 <= it
 
-// What the old function books for one piece.
-pub data Booking { to_buyer: Cents, from_seller: Cents, commission: Cents, has_shipping: Bool }
+// What the old function books for one piece. `shipping` is the part of `to_buyer` that's shipping.
+pub data Booking { to_buyer: Cents, from_seller: Cents, commission: Cents, shipping: Cents }
 
 pub port OldRefund {
   // Refunds each split's pieces in turn, on a fresh order. Fails if an amount overflows.

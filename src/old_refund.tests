@@ -17,7 +17,7 @@ fn debits(sold: Order, pieces: [Int]) -> List<Int> {
 
 test "a single refund is converted, less its commission" {
   expect replay(order, [300_000])
-    == [Booking { to_buyer: 3000, from_seller: 2467, commission: 274, has_shipping: false }]
+    == [Booking { to_buyer: 3000, from_seller: 2467, commission: 274, shipping: 0 }]
 }
 
 test "each piece is rounded alone, so three thirds cost the seller more than the whole" {
@@ -36,9 +36,8 @@ test "it drops a dinar's third place" {
 test "shipping goes back once, with the piece that reaches the threshold" {
   at_half = Order { ..order, shipping_threshold_millionths: 500_000 }
   bookings = replay(at_half, [149_900, 100, 100])
-  expect bookings.map(booking => booking.has_shipping) == [false, true, false]
-  expect bookings[1]
-    == Booking { to_buyer: 501, from_seller: 458, commission: 0, has_shipping: true }
+  expect bookings.map(booking => booking.shipping) == [0, 500, 0]
+  expect bookings[1] == Booking { to_buyer: 501, from_seller: 458, commission: 0, shipping: 500 }
 }
 
 test "an overflow is an error" {

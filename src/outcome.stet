@@ -12,8 +12,9 @@ pub data Outcome {
 }
 
 // Shipping is early if it's refunded before the condition is met, and missed if the condition is
-// met and it's never refunded.
-pub type Shipping = right | early | missed
+// met and none is refunded. An early one holds what the old function paid for it, which isn't the
+// order's shipping if that has a third place.
+pub type Shipping = right | early(i128) | missed
 
 pub fn Outcome.is_clean(self) -> Bool {
   self == Outcome { seller_stray: 0, buyer_stray: 0, excess_commission: 0, shipping: :right }
@@ -68,14 +69,17 @@ fn booked(bookings: [Booking], cents: fn(Booking) -> Int) -> i128 {
 fn judge_shipping(order: Order, pieces: [Amount], bookings: [Booking]) -> Shipping {
   refund = order.refund
   terms = refund.sale.terms
-  if terms.shipping == 0 { return :right }
-  if bookings.find_where(booking => booking.has_shipping) is some(at) {
+  if bookings.find_where(booking => booking.shipping > 0) is some(at) {
     return if refund.condition.is_met(pieces[..at + 1].sum(), terms.goods) {
       :right
     } else {
-      :early
+      :early(i128(bookings[at].shipping) * 100)
     }
   }
 
-  if refund.condition.is_met(refund.total, terms.goods) { :missed } else { :right }
+  if terms.shipping > 0 and refund.condition.is_met(refund.total, terms.goods) {
+    :missed
+  } else {
+    :right
+  }
 }

@@ -27,12 +27,28 @@ test "dropping a dinar's third place can miss the shipping" {
   expect (missed.shipping, missed.buyer_stray) == (:missed, -15_050)
 }
 
-test "or refund it early" {
+// Refunds 12.344 KWD of goods, or only a part, where shipping goes back with a full refund.
+fn dinar_outcome(shipping: Amount, refunded: Amount) -> Outcome {
   order = dinar_order()
-  sale = Sale.of(Terms { ..order.refund.sale.terms, goods: 12_344 }) else panic("it fits")
-  refund = Refund.of(sale, :full_refund, [12_340]) else panic("it's within the goods")
-  early = Outcome.of(Order { ..order, refund }, [12_340])
-  expect (early.shipping, early.buyer_stray) == (:early, 15_000)
+  sale = Sale.of(Terms { ..order.refund.sale.terms, goods: 12_344, shipping }) else panic("it fits")
+  refund = Refund.of(sale, :full_refund, [refunded]) else panic("it's within the goods")
+  Outcome.of(Order { ..order, refund }, [refunded])
+}
+
+test "or refund it early" {
+  early = dinar_outcome(1500, 12_340)
+  expect (early.shipping, early.buyer_stray) == (:early(15_000), 15_000)
+}
+
+test "early shipping is what the old function paid, and not what the order has" {
+  rounded_up = dinar_outcome(1505, 12_340)
+  expect (rounded_up.shipping, rounded_up.buyer_stray) == (:early(15_100), 15_100)
+}
+
+test "shipping that the old function rounds to nothing is never early, and can be missed" {
+  expect dinar_outcome(4, 12_340).is_clean()
+  expect dinar_outcome(4, 12_344).shipping == :missed
+  expect dinar_outcome(0, 12_344).shipping == :right
 }
 
 test "old and new agree where neither fault applies: on one piece, with two places" (

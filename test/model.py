@@ -71,8 +71,8 @@ def old_harms(order, needed, pieces):
         "buyer gains": buyer,
         "buyer loses": -buyer,
         "commission over-returned": commission - at_once(order, needed, goods)[4],
-        "shipping refunded early": shipping if met and sum(pieces[: met[0]]) < needed * goods else 0,
-        "shipping not refunded": 0 if met else shipping_owed,
+        "shipping refunded early": shipped if met and sum(pieces[: met[0]]) < needed * goods else 0,
+        "shipping not refunded": 0 if shipped else shipping_owed,
     }
 
 
