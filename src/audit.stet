@@ -2,7 +2,7 @@
 import ./orders { Order }
 import ./outcome { Outcome }
 import ./ratio { Amount }
-import ./splits { Count, Coverage, Search }
+import ./splits { Count, Coverage, Search, Splits }
 
 pub type Party = buyer | seller
 
@@ -64,17 +64,23 @@ fn try_splits(order: Order, batch: [List<Amount>], edit findings: [Finding]) {
 // Returns none if nothing was refunded.
 pub fn Audit.of(order: Order, search: Search) -> Audit? {
   total = try Count.of(order.refund.total)
-  var findings = Harm.all.map(harm => Finding { harm }), tried = 0, batch = List<List<Amount>>()
-  coverage = splits.for_each(total, search, split => {
-    tried += 1
-    batch.push(split.pieces)
+  var splits = Splits(total, search)
+  var findings = Harm.all.map(harm => Finding { harm }), batch = List<List<Amount>>()
+  while splits.next() is some(pieces) {
+    batch.push(pieces)
     if batch.size == batch_size { try_splits(order, replace(edit batch, []), edit findings) }
-  })
+  }
 
   try_splits(order, batch, edit findings)
   findings.retain(finding => finding.count > 0)
   as_given = Outcome.of(order, order.refund.pieces)
-  Audit { as_given, at_once: Outcome.of(order, [total]), coverage, tried, findings }
+  Audit {
+    as_given,
+    at_once: Outcome.of(order, [total]),
+    coverage: splits.coverage,
+    tried: splits.count,
+    findings,
+  }
 }
 
 pub fn Audit.is_clean(self) -> Bool { @as_given.is_clean() and @findings.is_empty() }

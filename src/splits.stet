@@ -8,31 +8,86 @@ pub data Search { max_pieces: Count, tries: Count, seed: Int }
 
 pub type Coverage = every_split | sample
 
-pub type Split { total: Count, pub readonly pieces: List<Amount> }
-  claim is_split(@pieces, @total)
-
 pub spec fn is_split(pieces: [Amount], total: Int) -> Bool {
   pieces.sum() == total and every piece in pieces { piece > 0 }
 }
 
-// Visits every split if there are no more than `search.tries`, and otherwise that many of them.
+pub spec fn is_allowed(pieces: [Amount], total: Int, max_pieces: Int) -> Bool {
+  is_split(pieces, total) and 1 <= pieces.size <= max_pieces
+}
+
+// Whether `tried` has each split that's allowed, exactly once.
+pub spec fn has_each_split(tried: [List<Amount>], total: Int, max_pieces: Int) -> Bool {
+  every pieces: List<Amount> {
+    if is_allowed(pieces, total, max_pieces) { tried.count_of(pieces) == 1 }
+  }
+}
+
+// Gives every split if there are no more than `search.tries`, and otherwise that many of them.
 // A sample may have the same split twice.
-pub fn for_each<E>(total: Count, search: Search, visit: fn(Split) fails E) -> Coverage {
+pub type Splits {
+  pub readonly total: Count,
+  pub readonly search: Search,
+  pub readonly coverage: Coverage,
+  pub readonly count: Int = 0,
+  pub readonly given: ProofOnly<List<List<Amount>>> = proof_only([]),
+  upcoming: List<Amount>?,
+  rng: random.Rng,
+}
+  claim @count == @given.size
+  claim if @upcoming is some(pieces) { is_allowed(pieces, @total, @search.max_pieces) }
+  claim if @coverage is :sample {
+    @total >= 2
+      and @search.max_pieces >= 2
+      and if @upcoming is none { @count == @search.tries } else { @count < @search.tries }
+  }
+  claim if @coverage is :every_split {
+    every pieces: List<Amount> {
+      if is_allowed(pieces, @total, @search.max_pieces) {
+        @given.count_of(pieces) == if is_ahead(pieces, @upcoming) { 0 } else { 1 }
+      }
+    }
+  }
+
+pub fn Splits.new(total: Count, search: Search) -> Splits {
+  claim result.total == total and result.search == search and result.given.is_empty()
+
   most = min(search.max_pieces, total)
-  if most == 1 or has_at_most(search.tries, total, most) {
-    for_each_ending([], total, most, total, visit)
-    return :every_split
+  coverage: Coverage = if most == 1 or has_at_most(search.tries, total, most) {
+    :every_split
+  } else {
+    :sample
   }
 
-  var rng = random.new(search.seed)
-  visit(Split { total, pieces: [total] })
-  for turn in 1..search.tries {
-    patterned = if turn % 2 == 1 { repeating_split(total, most, turn / 2) } else { none }
-    pieces = patterned else random_split(total, rng.between(2, most), edit rng)
-    visit(Split { total, pieces })
+  Splits { total, search, coverage, upcoming: [total], rng: random.new(search.seed) }
+}
+
+pub fn Splits.next(edit self) -> List<Amount>? {
+  claim @total == old @total and @search == old @search and @coverage == old @coverage
+  claim if result is some(pieces) {
+    is_allowed(pieces, @total, @search.max_pieces) and @given == old @given + [pieces]
+  } else {
+    @given == old @given
   }
 
-  :sample
+  // It only stops when it has done what its coverage says.
+  claim if result is none {
+    match @coverage {
+      :every_split => has_each_split(@given, @total, @search.max_pieces)
+      :sample => @count == @search.tries
+    }
+  }
+
+  pieces = try @upcoming.take()
+  @count += 1
+  @given = proof_only(@given + [pieces])
+  @upcoming = match @coverage {
+    :every_split => following(pieces, @total, @search.max_pieces)
+    :sample if @count == @search.tries => none
+    :sample => sampled(@total, min(@search.max_pieces, @total), @count, edit @rng)
+  }
+
+  pieces
 }
 
 // Whether there are at most `limit` splits. Those with n cuts number (total - 1) choose n.
@@ -47,21 +102,106 @@ fn has_at_most(limit: Count, total: Count, most: Count) -> Bool {
   true
 }
 
-// Visits every split that begins with `start`, which leaves `left` of the total.
-fn for_each_ending<E>(
-  start: [Amount],
-  left: Count,
-  most: Count,
-  total: Count,
-  visit: fn(Split) fails E,
-) {
-  proved require is_split(start, total - left) and start.size < most
+// The order of a full search is a dictionary's, on all but the last piece. For 4 it begins
+// 4, 1 + 3, 1 + 1 + 2.
+spec fn comes_before(first: [Amount], second: [Amount]) -> Bool {
+  if second.size <= 1 { return false }
+  if first.size <= 1 { return true }
+  if first[0] != second[0] { first[0] < second[0] } else { comes_before(first[1..], second[1..]) }
+}
 
-  visit(Split { total, pieces: start + [left] })
-  if start.size + 1 == most { return }
-  for piece in 1..left {
-    for_each_ending(start + [piece], left - piece, most, total, visit)
+// Whether a full search has yet to give `pieces`.
+spec fn is_ahead(pieces: [Amount], upcoming: List<Amount>?) -> Bool {
+  upcoming is some(next) and (pieces == next or comes_before(next, pieces))
+}
+
+// The split that comes next, or none after the last.
+fn following(pieces: [Amount], total: Count, max_pieces: Count) -> List<Amount>? {
+  proved require is_allowed(pieces, total, max_pieces)
+  claim if result is some(next) { is_allowed(next, total, max_pieces) }
+
+  // None is skipped.
+  claim every other: List<Amount> {
+    if is_allowed(other, total, max_pieces) {
+      comes_before(pieces, other) == is_ahead(other, result)
+    }
   }
+
+  // The fewest pieces at the end are replaced, and `kept` are left as they were.
+  (kept, ending): (Int, List<Amount>) = match pieces {
+    [.., last] if last > 1 and pieces.size < max_pieces => (pieces.size - 1, [1, last - 1])
+    [.., a, last] if last > 1 => (pieces.size - 2, [a + 1, last - 1])
+    [.., a, b, _] => (pieces.size - 3, [a + 1, b])
+    else => {
+      prove every other: List<Amount> {
+        if is_allowed(other, total, max_pieces) { not comes_before(pieces, other) }
+      } by {
+        nothing_follows(pieces, other, total, max_pieces)
+      }
+
+      return none
+    }
+  }
+
+  next = pieces[..kept] + ending
+  prove is_step(pieces[kept..], next[kept..], max_pieces - kept)
+  prove is_allowed(next, total, max_pieces)
+  prove every other: List<Amount> {
+    if is_allowed(other, total, max_pieces) {
+      comes_before(pieces, other) == (other == next or comes_before(next, other))
+    }
+  } by {
+    nothing_is_between(pieces, next, other, kept, total, max_pieces)
+  }
+
+  next
+}
+
+// The three ways that a split's ending changes, if there's room for this many pieces in it.
+spec fn is_step(from: [Amount], to: [Amount], room: Int) -> Bool {
+  to.size == 2 and match from {
+    [_] => to[0] == 1
+    [a, _] => to[0] == a + 1 and room == 2
+    [a, _, last] => to[0] == a + 1 and last == 1 and to[1] == from[1]
+    else => false
+  }
+}
+
+proof fn nothing_is_between(
+  pieces: [Amount],
+  next: [Amount],
+  other: [Amount],
+  kept: Int,
+  total: Int,
+  room: Int,
+) {
+  require is_allowed(pieces, total, room)
+    and is_allowed(next, total, room)
+    and is_allowed(other, total, room)
+  require 0 <= kept < pieces.size and kept < next.size and pieces[..kept] == next[..kept]
+  require is_step(pieces[kept..], next[kept..], room - kept)
+
+  claim comes_before(pieces, other) == (other == next or comes_before(next, other))
+
+  if kept > 0 and other.size > 1 and other[0] == pieces[0] {
+    nothing_is_between(pieces[1..], next[1..], other[1..], kept - 1, total - pieces[0], room - 1)
+  }
+}
+
+proof fn nothing_follows(pieces: [Amount], other: [Amount], total: Int, room: Int) {
+  require is_allowed(pieces, total, room) and is_allowed(other, total, room)
+  require pieces.size <= 2 and (pieces[pieces.size - 1] == 1 or room == 1)
+
+  claim not comes_before(pieces, other)
+}
+
+// A sample takes turns between repeating and random splits.
+fn sampled(total: Count, most: Count, turn: Count, edit rng: random.Rng) -> List<Amount> {
+  require 2 <= most <= total
+  claim is_allowed(result, total, most)
+
+  patterned = if turn % 2 == 1 { repeating_split(total, most, turn / 2) } else { none }
+  patterned else random_split(total, rng.between(2, most), edit rng)
 }
 
 // A rounding error grows fastest when the same piece is repeated, so these splits are a remainder

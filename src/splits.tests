@@ -4,9 +4,9 @@ fn collect(
   tries: Count,
   seed: Int = 1,
 ) -> (Coverage, List<List<Amount>>) {
-  var found = List<List<Amount>>()
-  coverage = for_each(total, Search { max_pieces, tries, seed }, split => found.push(split.pieces))
-  (coverage, found)
+  var splits = Splits(total, Search { max_pieces, tries, seed }), found = List<List<Amount>>()
+  while splits.next() is some(pieces) { found.push(pieces) }
+  (splits.coverage, found)
 }
 
 test "a small refund is split in every way" {
@@ -20,6 +20,31 @@ test "n units have 2^(n - 1) different splits" {
   total = each(1..=10)
   found = collect(total, Int.max_value(), 512).1
   expect found.size == 2.pow(total - 1) and Set.of(found).size == found.size
+}
+
+// Counts the splits by their first piece.
+fn model_count(total: Int, max_pieces: Int) -> Int {
+  var count = 1
+  if max_pieces > 1 {
+    for first in 1..total { count += model_count(total - first, max_pieces - 1) }
+  }
+
+  count
+}
+
+test "a search is full exactly when the tries are enough" {
+  (total, max_pieces) = (each(1..=9), each(1..=10))
+  needed = model_count(total, max_pieces)
+  (coverage, found) = collect(total, max_pieces, needed)
+  expect (coverage, found.size) == (:every_split, needed)
+  if needed > 1 { expect collect(total, max_pieces, needed - 1).0 == :sample }
+}
+
+test "counting the splits doesn't overflow" {
+  most = Int.max_value()
+  expect has_at_most(most, most, 2) and not has_at_most(most - 1, most, 2)
+  expect not has_at_most(most, most, most)
+  expect has_at_most(2.pow(62), 63, 63) and not has_at_most(most, 64, 64)
 }
 
 test "a sample has the whole, even shares and tiny pieces" {
