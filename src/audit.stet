@@ -18,8 +18,7 @@ pub table Harm      | title: Str                 | currency: Party {
 
 // How much of this harm an outcome does, in ten-thousandths of its currency. It's 0 if there's
 // none.
-pub fn Harm.size(self, order: Order, outcome: Outcome) -> i128 {
-  shipping = order.buyer.ten_thousandths(order.refund.sale.terms.shipping)
+pub fn Harm.size(self, outcome: Outcome) -> i128 {
   match self {
     :seller_gain => max(outcome.seller_stray, 0)
     :seller_loss => max(-outcome.seller_stray, 0)
@@ -27,7 +26,7 @@ pub fn Harm.size(self, order: Order, outcome: Outcome) -> i128 {
     :buyer_loss => max(-outcome.buyer_stray, 0)
     :excess_commission => outcome.excess_commission
     :early_shipping => if outcome.shipping is :early(paid) { paid } else { 0 }
-    :missed_shipping => if outcome.shipping is :missed { shipping } else { 0 }
+    :missed_shipping => if outcome.shipping is :missed(owed) { owed } else { 0 }
   }
 }
 
@@ -56,8 +55,10 @@ pub data Audit {
 const batch_size = 256
 
 fn try_splits(order: Order, batch: [List<Amount>], edit findings: [Finding]) {
+  proved require every pieces in batch { pieces.sum() == order.refund.total }
+
   for at, outcome in Outcome.of_each(order, batch) {
-    for edit finding in findings { finding.record(finding.harm.size(order, outcome), batch[at]) }
+    for edit finding in findings { finding.record(finding.harm.size(outcome), batch[at]) }
   }
 }
 

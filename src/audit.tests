@@ -52,7 +52,7 @@ test "each reported split adds up, and does the reported harm when it's replayed
   order = each(euro_order(), yen_order(), dinar_order())
   for finding in audit_of(order, 6, 300).findings {
     expect finding.pieces.sum() == order.refund.total
-    expect finding.harm.size(order, Outcome.of(order, finding.pieces)) == finding.worst
+    expect finding.harm.size(Outcome.of(order, finding.pieces)) == finding.worst
   }
 }
 

@@ -1,6 +1,7 @@
 // Runs the old function on sequences of pieces, and measures each against the entitlement.
 import ./old_refund { Booking, OldRefund }
 import ./orders { Order }
+import ./policy { allows_shipping }
 import ./ratio { Amount }
 
 // The amounts are in ten-thousandths of a currency's main unit.
@@ -12,20 +13,98 @@ pub data Outcome {
 }
 
 // Shipping is early if it's refunded before the condition is met, and missed if the condition is
-// met and none is refunded. An early one holds what the old function paid for it, which isn't the
-// order's shipping if that has a third place.
-pub type Shipping = right | early(i128) | missed
+// met and none is refunded. What the old function paid isn't what was owed if that has a third
+// place.
+pub type Shipping = right | early(paid: i128) | missed(owed: i128)
 
 pub fn Outcome.is_clean(self) -> Bool {
   self == Outcome { seller_stray: 0, buyer_stray: 0, excess_commission: 0, shipping: :right }
 }
 
+// Whether the old function has been run on this order and these pieces, and left this behind.
+pub spec fn Outcome.was_seen(self, order: Order, pieces: [Amount]) -> Bool {
+  any OldRefund.replay(sold, splits) returned bookings {
+    is_same_order(sold, order) and any at, split in splits {
+      is_same_split(split, order, pieces)
+        and at < bookings.size
+        and @is_left_by(order, pieces, bookings[at])
+    }
+  }
+}
+
+spec fn is_same_order(sold: old_refund.Order, order: Order) -> Bool {
+  terms = order.refund.sale.terms
+  order.buyer.is_worth(terms.goods, sold.goods)
+    and order.buyer.is_worth(terms.shipping, sold.shipping)
+    and sold.rate_trillionths == order.rate.units
+    and sold.commission_millionths == terms.commission
+    and sold.shipping_threshold_millionths == order.refund.condition.threshold()
+}
+
+spec fn is_same_split(written: [Int], order: Order, pieces: [Amount]) -> Bool {
+  written.size == pieces.size
+    and every at, piece in pieces { order.buyer.is_worth(piece, written[at]) }
+}
+
+// Whether this is what the bookings leave behind. Each stray amount, taken with what was booked,
+// comes to what's owed.
+spec fn Outcome.is_left_by(self, order: Order, pieces: [Amount], bookings: [Booking]) -> Bool {
+  owed = order.refund.at_once()
+  taken = 100 * bookings.sum(booking => booking.from_seller)
+  paid = 100 * bookings.sum(booking => booking.to_buyer)
+  returned = 100 * bookings.sum(booking => booking.commission)
+  charged = order.seller.ten_thousandths(order.refund.sale.commission)
+  bookings.size == pieces.size
+    and order.seller.is_worth(
+      owed.seller_goods + owed.seller_shipping - owed.commission,
+      taken + @seller_stray,
+    )
+    and order.buyer.is_worth(owed.goods + owed.shipping, paid - @buyer_stray)
+    and (if returned > charged {
+      charged + @excess_commission == returned
+    } else {
+      @excess_commission == 0
+    })
+    and @shipping.is_left_by(order, pieces, bookings)
+}
+
+spec fn Shipping.is_left_by(self, order: Order, pieces: [Amount], bookings: [Booking]) -> Bool {
+  (condition, terms) = (order.refund.condition, order.refund.sale.terms)
+  is_missed = terms.shipping > 0
+    and allows_shipping(condition, pieces.sum(), terms.goods)
+    and every booking in bookings { booking.shipping == 0 }
+  match self {
+    :early(paid) => any at, booking in bookings {
+      paid > 0 and paid == 100 * booking.shipping and is_too_soon(order, pieces, at)
+    }
+    :missed(owed) => is_missed and order.buyer.is_worth(terms.shipping, owed)
+    :right => not is_missed and every at, booking in bookings {
+      booking.shipping == 0 or not is_too_soon(order, pieces, at)
+    }
+  }
+}
+
+// Whether the pieces up to and including the one at `at` fall short of the shipping condition.
+spec fn is_too_soon(order: Order, pieces: [Amount], at: Int) -> Bool {
+  refunded = pieces.first_items(max(at + 1, 0)).sum()
+  not allows_shipping(order.refund.condition, refunded, order.refund.sale.terms.goods)
+}
+
 pub fn Outcome.of(order: Order, pieces: [Amount]) -> Outcome {
+  proved require pieces.sum() == order.refund.total
+  claim if succeeds { result.was_seen(order, pieces) }
+
   Outcome.of_each(order, [copy pieces])[0]
 }
 
 // Makes one call to Go. Fails with a glue.LibraryError if the order is too large for it.
 pub fn Outcome.of_each(order: Order, splits: [List<Amount>]) -> List<Outcome> {
+  proved require every pieces in splits { pieces.sum() == order.refund.total }
+  claim if succeeds {
+    result.size == splits.size
+      and every at, outcome in result { outcome.was_seen(order, splits[at]) }
+  }
+
   written = splits.map(pieces => pieces.map(piece => as_written(order, piece)))
   bookings = OldRefund.replay(old_order(order), written)
   List.filled_by(splits.size, at => judge(order, splits[at], bookings[at]))
@@ -33,6 +112,7 @@ pub fn Outcome.of_each(order: Order, splits: [List<Amount>]) -> List<Outcome> {
 
 fn judge(order: Order, pieces: [Amount], bookings: [Booking]) -> Outcome {
   require pieces.sum() == order.refund.total and bookings.size == pieces.size
+  claim result.is_left_by(order, pieces, bookings)
 
   // The new function's pieces add up to this however they're split, so it needn't be run on them.
   owed = order.refund.at_once()
@@ -48,6 +128,8 @@ fn judge(order: Order, pieces: [Amount], bookings: [Booking]) -> Outcome {
 }
 
 fn old_order(order: Order) -> old_refund.Order {
+  claim is_same_order(result, order)
+
   terms = order.refund.sale.terms
   old_refund.Order {
     goods: as_written(order, terms.goods),
@@ -78,7 +160,7 @@ fn judge_shipping(order: Order, pieces: [Amount], bookings: [Booking]) -> Shippi
   }
 
   if terms.shipping > 0 and refund.condition.is_met(refund.total, terms.goods) {
-    :missed
+    :missed(order.buyer.ten_thousandths(terms.shipping))
   } else {
     :right
   }

@@ -24,7 +24,7 @@ test "a seller in yen is left with a fraction, even by a single piece" {
 test "dropping a dinar's third place can miss the shipping" {
   // It sees 4.11 + 4.11 + 4.12 of 12.35, so the buyer gets 12.340 and not 13.845.
   missed = Outcome.of(dinar_order(), [4114, 4114, 4117])
-  expect (missed.shipping, missed.buyer_stray) == (:missed, -15_050)
+  expect (missed.shipping, missed.buyer_stray) == (:missed(15_000), -15_050)
 }
 
 // Refunds 12.344 KWD of goods, or only a part, where shipping goes back with a full refund.
@@ -47,7 +47,7 @@ test "early shipping is what the old function paid, and not what the order has" 
 
 test "shipping that the old function rounds to nothing is never early, and can be missed" {
   expect dinar_outcome(4, 12_340).is_clean()
-  expect dinar_outcome(4, 12_344).shipping == :missed
+  expect dinar_outcome(4, 12_344).shipping == :missed(40)
   expect dinar_outcome(0, 12_344).shipping == :right
 }
 

@@ -26,8 +26,8 @@ pub fn summary(affected: Size, order_count: Size) -> Text {
 fn describe(order: Order, outcome: Outcome) -> Text {
   if outcome.is_clean() { return "the same" }
   Harm.all
-    .filter(harm => harm.size(order, outcome) > 0)
-    .map(harm => "{harm.title} {money(order, harm, harm.size(order, outcome))}")
+    .filter(harm => harm.size(outcome) > 0)
+    .map(harm => "{harm.title} {money(order, harm, harm.size(outcome))}")
     .join(", ")
 }
 
