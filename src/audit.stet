@@ -2,7 +2,7 @@
 import ./orders { Order }
 import ./outcome { Outcome }
 import ./ratio { Amount }
-import ./splits { Count, Coverage, Search, Splits }
+import ./splits { Count, Coverage, Search, Splits, has_each_split, is_allowed }
 
 pub type Party = buyer | seller
 
@@ -19,6 +19,8 @@ pub table Harm      | title: Str                 | currency: Party {
 // How much of this harm an outcome does, in ten-thousandths of its currency. It's 0 if there's
 // none.
 pub fn Harm.size(self, outcome: Outcome) -> i128 {
+  claim result == @done_by(outcome)
+
   match self {
     :seller_gain => max(outcome.seller_stray, 0)
     :seller_loss => max(-outcome.seller_stray, 0)
@@ -30,8 +32,39 @@ pub fn Harm.size(self, outcome: Outcome) -> i128 {
   }
 }
 
+// A gain is a stray amount above zero and a loss is one below, and no harm is negative.
+pub spec fn Harm.done_by(self, outcome: Outcome) -> Int {
+  signed = match self {
+    :seller_gain => outcome.seller_stray
+    :seller_loss => -outcome.seller_stray
+    :buyer_gain => outcome.buyer_stray
+    :buyer_loss => -outcome.buyer_stray
+    :excess_commission => outcome.excess_commission
+    :early_shipping => if outcome.shipping is :early(paid) { paid } else { 0 }
+    :missed_shipping => if outcome.shipping is :missed(owed) { owed } else { 0 }
+  }
+
+  if signed > 0 { signed } else { 0 }
+}
+
+// A split that was tried, and what it left behind. Only proofs keep these.
+pub data Trial { pieces: List<Amount>, outcome: Outcome }
+
 // How many of the splits did a harm, and the one that did the most.
 pub data Finding { harm: Harm, count: Int = 0, worst: i128 = 0, pieces: List<Amount> = [] }
+
+// Whether this counts the trials that did its harm, and has the pieces of one that did the most.
+pub spec fn Finding.sums_up(self, trials: [Trial]) -> Bool {
+  @count == trials.count(trial => @harm.done_by(trial.outcome) > 0)
+    and every trial in trials { @harm.done_by(trial.outcome) <= @worst }
+    and if @count == 0 {
+      @worst == 0
+    } else {
+      @worst > 0 and any trial in trials {
+        trial.pieces == @pieces and @harm.done_by(trial.outcome) == @worst
+      }
+    }
+}
 
 // Of splits that are equally bad, this keeps the first with the fewest pieces.
 fn Finding.record(edit self, size: i128, pieces: [Amount]) {
@@ -49,30 +82,124 @@ pub data Audit {
   coverage: Coverage,
   tried: Int,
   findings: List<Finding>,
+  trials: ProofOnly<List<Trial>>,
 }
 
 // A call to Go costs far more than the work for one split, so splits go there in batches.
 const batch_size = 256
 
-fn try_splits(order: Order, batch: [List<Amount>], edit findings: [Finding]) {
+fn try_splits(
+  order: Order,
+  batch: [List<Amount>],
+  edit findings: [Finding],
+  edit trials: ProofOnly<List<Trial>>,
+) {
   proved require every pieces in batch { pieces.sum() == order.refund.total }
+  proved require sum_up_each_harm(findings, trials)
+  claim if succeeds {
+    sum_up_each_harm(findings, trials)
+      and trials.map(trial => trial.pieces) == (old trials).map(trial => trial.pieces) + batch
+      and (old trials).is_prefix_of(trials)
+      and every at in (old trials).size..trials.size {
+        trials[at].outcome.was_seen(order, trials[at].pieces)
+      }
+  }
 
   for at, outcome in Outcome.of_each(order, batch) {
-    for edit finding in findings { finding.record(finding.harm.size(outcome), batch[at]) }
+    invariant sum_up_each_harm(findings, trials)
+    invariant trials.map(trial => trial.pieces)
+      == (old trials).map(trial => trial.pieces) + batch[..at]
+    invariant (old trials).is_prefix_of(trials)
+    invariant every done in (old trials).size..trials.size {
+      trials[done].outcome.was_seen(order, trials[done].pieces)
+    }
+
+    record_each_harm(edit findings, batch[at], outcome, trials)
+    trials = proof_only(trials + [Trial { pieces: batch[at], outcome }])
   }
+}
+
+fn record_each_harm(
+  edit findings: [Finding],
+  pieces: List<Amount>,
+  outcome: Outcome,
+  earlier: ProofOnly<List<Trial>>,
+) {
+  proved require sum_up_each_harm(findings, earlier)
+  claim sum_up_each_harm(findings, earlier + [Trial { pieces, outcome }])
+
+  for edit finding in findings { finding.record(finding.harm.size(outcome), pieces) }
+}
+
+spec fn sum_up_each_harm(findings: [Finding], trials: [Trial]) -> Bool {
+  findings.size == Harm.all.size
+    and every at, finding in findings { finding.harm == Harm.all[at] and finding.sums_up(trials) }
 }
 
 // Returns none if nothing was refunded.
 pub fn Audit.of(order: Order, search: Search) -> Audit? {
-  total = try Count.of(order.refund.total)
-  var splits = Splits(total, search)
-  var findings = Harm.all.map(harm => Finding { harm }), batch = List<List<Amount>>()
-  while splits.next() is some(pieces) {
-    batch.push(pieces)
-    if batch.size == batch_size { try_splits(order, replace(edit batch, []), edit findings) }
+  claim if succeeds { (result is none) == (order.refund.total == 0) }
+
+  // Each trial is an allowed split of the refund, with what the old function left behind on it.
+  claim if succeeds and result is some(audit) {
+    audit.tried == audit.trials.size and every trial in audit.trials {
+      is_allowed(trial.pieces, order.refund.total, search.max_pieces)
+        and trial.outcome.was_seen(order, trial.pieces)
+    }
   }
 
-  try_splits(order, batch, edit findings)
+  // It tried what it says: each allowed split once, or a sample of the size that was asked for.
+  claim if succeeds and result is some(audit) {
+    match audit.coverage {
+      :every_split => has_each_split(
+        audit.trials.map(trial => trial.pieces),
+        order.refund.total,
+        search.max_pieces,
+      )
+      :sample => audit.tried == search.tries
+    }
+  }
+
+  // Each finding counts the trials that did its harm, and shows one that did the most.
+  claim if succeeds and result is some(audit) {
+    every finding in audit.findings { finding.count > 0 and finding.sums_up(audit.trials) }
+  }
+
+  // No harm that was seen goes unreported.
+  claim if succeeds and result is some(audit) {
+    every trial in audit.trials {
+      every harm in Harm.all {
+        if harm.done_by(trial.outcome) > 0 {
+          any finding in audit.findings { finding.harm == harm }
+        }
+      }
+    }
+  }
+
+  // The order's own pieces and the single piece were run too.
+  claim if succeeds and result is some(audit) {
+    audit.as_given.was_seen(order, order.refund.pieces)
+      and audit.at_once.was_seen(order, [order.refund.total])
+  }
+
+  total = try Count.of(order.refund.total)
+  var splits = Splits(total, search), trials: ProofOnly<List<Trial>> = proof_only([])
+  var findings = Harm.all.map(harm => Finding { harm }), batch = List<List<Amount>>()
+  while splits.next() is some(pieces) {
+    invariant splits.total == total and splits.search == search
+    invariant splits.given == trials.map(trial => trial.pieces) + batch
+    invariant every waiting in batch { is_allowed(waiting, total, search.max_pieces) }
+    invariant every trial in trials { is_allowed(trial.pieces, total, search.max_pieces) }
+    invariant every trial in trials { trial.outcome.was_seen(order, trial.pieces) }
+    invariant sum_up_each_harm(findings, trials)
+
+    batch.push(pieces)
+    if batch.size == batch_size {
+      try_splits(order, replace(edit batch, []), edit findings, edit trials)
+    }
+  }
+
+  try_splits(order, batch, edit findings, edit trials)
   findings.retain(finding => finding.count > 0)
   as_given = Outcome.of(order, order.refund.pieces)
   Audit {
@@ -81,6 +208,7 @@ pub fn Audit.of(order: Order, search: Search) -> Audit? {
     coverage: splits.coverage,
     tried: splits.count,
     findings,
+    trials,
   }
 }
 

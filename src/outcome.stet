@@ -6,16 +6,19 @@ import ./ratio { Amount }
 
 // The amounts are in ten-thousandths of a currency's main unit.
 pub data Outcome {
-  seller_stray: i128,       // what the seller gains, or if it's negative, loses
-  buyer_stray: i128,        // the same for the buyer, in the buyer's currency
-  excess_commission: i128,  // what's returned beyond all that was charged, or 0
+  seller_stray: i128,            // what the seller gains, or if it's negative, loses
+  buyer_stray: i128,             // the same for the buyer, in the buyer's currency
+  excess_commission: Misplaced,  // what's returned beyond all that was charged, or 0
   shipping: Shipping,
 }
 
 // Shipping is early if it's refunded before the condition is met, and missed if the condition is
 // met and none is refunded. What the old function paid isn't what was owed if that has a third
 // place.
-pub type Shipping = right | early(paid: i128) | missed(owed: i128)
+pub type Shipping = right | early(paid: Misplaced) | missed(owed: Misplaced)
+
+// Money that went to the wrong party.
+pub type Misplaced = i128 where 0 <= it
 
 pub fn Outcome.is_clean(self) -> Bool {
   self == Outcome { seller_stray: 0, buyer_stray: 0, excess_commission: 0, shipping: :right }
