@@ -55,6 +55,14 @@ test "audit reports each harm, and exits with 1" with scenarios {
   })
 }
 
+test "--seed chooses the sample" with scenarios {
+  with_tool(() => {
+    sample = run_command("audit thirds.json --tries 200").stdout
+    expect run_command("audit thirds.json --tries 200 --seed 1").stdout == sample
+    expect run_command("audit thirds.json --tries 200 --seed 2").stdout != sample
+  })
+}
+
 test "audit exits with 0 if it finds nothing" with scenarios {
   with_tool(() => {
     whole = run_command("audit --max-pieces 1", input: refunding("30"))

@@ -40,6 +40,12 @@ test "shipping goes back once, with the piece that reaches the threshold" {
   expect bookings[1] == Booking { to_buyer: 501, from_seller: 458, commission: 0, shipping: 500 }
 }
 
+test "each split in a batch starts from a fresh order" {
+  at_half = Order { ..order, shipping_threshold_millionths: 500_000 }
+  splits: List<List<Int>> = [[300_000], [100_000, 200_000], [100], [300_000]]
+  expect OldRefund.replay(at_half, splits) == splits.map(pieces => replay(at_half, pieces))
+}
+
 test "an overflow is an error" {
   huge = Order { ..order, goods: Int.max_value(), rate_trillionths: each(150, 900) * 10.pow(12) }
   expect debits(huge, [Int.max_value()]) fails glue.LibraryError { .. }

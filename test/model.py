@@ -1,5 +1,6 @@
 #!/usr/bin/env python3
 """Checks what the built program prints against exact fractions, for every mix of decimal places."""
+import collections
 import itertools
 import json
 import math
@@ -10,10 +11,11 @@ import subprocess
 from fractions import Fraction
 
 PLACES = {"JPY": 0, "USD": 2, "KWD": 3, "CLF": 4}
+NEVER = 2  # No refund reaches twice the goods.
 
-# Each condition, with the share of the goods that it needs. No refund reaches 2.
+# Each condition, with the share of the goods that it needs.
 CONDITIONS = [
-    ("never", 2),
+    ("never", NEVER),
     ("any_refund", 0),
     ({"at_least_percent": 62.5}, Fraction(5, 8)),
     ("full_refund", 1),
@@ -28,9 +30,9 @@ def rounded(amount, places):
     return Fraction(math.floor(amount * 10**places + Fraction(1, 2)), 10**places)
 
 
-def make_order(rng, buyer, seller):
+def make_order(rng, buyer, seller, most_pieces, largest_piece):
     unit = 10 ** PLACES[buyer]
-    pieces = [rng.randint(1, 5000) for _ in range(rng.randint(1, 5))]
+    pieces = [rng.randint(1, largest_piece) for _ in range(rng.randint(1, most_pieces))]
     return {
         "id": buyer + seller,
         "buyer_currency": buyer,
@@ -39,6 +41,7 @@ def make_order(rng, buyer, seller):
         "goods": (sum(pieces) + rng.choice([0, 0, 1, 3000])) / unit,
         "shipping": rng.randint(0, 900) / unit,
         "commission_percent": rng.randint(0, 3000) / 100,
+        "kept_fees": rng.randint(0, 90) / 10 ** PLACES[seller],
         "refund": [piece / unit for piece in pieces],
     }
 
@@ -60,6 +63,8 @@ def old_harms(order, needed, pieces):
     converted = [rounded(piece * rate, 2) for piece in seen]
     commission = sum(rounded(c * exact(order["commission_percent"]) / 100, 2) for c in converted)
     met = [n for n in range(1, len(seen) + 1) if sum(seen[:n]) >= needed * rounded(goods, 2)]
+    if needed == NEVER:
+        met = []  # Goods that round to nothing would meet any share.
     shipped = rounded(shipping, 2) if met else 0
 
     _, shipping_owed, to_buyer, _, _, from_seller = at_once(order, needed, sum(pieces))
@@ -76,6 +81,34 @@ def old_harms(order, needed, pieces):
     }
 
 
+def harms_done(order, needed, pieces):
+    return {harm: size for harm, size in old_harms(order, needed, pieces).items() if size > 0}
+
+
+def currency_of(order, harm):
+    is_sellers = harm.startswith(("seller", "commission"))
+    return order["seller_currency" if is_sellers else "buyer_currency"]
+
+
+def every_split(order, max_pieces):
+    """Chooses the places to cut, which isn't how the program finds its splits."""
+    unit = 10 ** PLACES[order["buyer_currency"]]
+    total = int(sum(exact(piece) for piece in order["refund"]) * unit)
+    for count in range(max_pieces):
+        for cuts in itertools.combinations(range(1, total), count):
+            yield [Fraction(b - a, unit) for a, b in itertools.pairwise([0, *cuts, total])]
+
+
+def numbers(text):
+    return [exact(number) for number in re.findall(r"-?\d+(?:\.\d+)?", text)]
+
+
+def check_heading(order, text):
+    refunded = sum(exact(piece) for piece in order["refund"])
+    expected = [refunded, exact(order["goods"]), exact(order["rate"])]
+    assert numbers(text.splitlines()[0]) == expected, text
+
+
 def check_statement(order, needed, text):
     *rows, total = [[exact(cell) for cell in line.split()[1:]] for line in text.splitlines()[3:-2]]
     assert [row[0] for row in rows] == [exact(piece) for piece in order["refund"]], text
@@ -84,17 +117,62 @@ def check_statement(order, needed, text):
         assert sums == at_once(order, needed, sums[0]), text
     assert total == sums, text
 
+    # With a condition that's always met, a full refund undoes just what the sale did.
+    *_, commission, proceeds = at_once(order, 0, exact(order["goods"]))
+    kept_fees = exact(order["kept_fees"])
+    paid = proceeds - kept_fees
+    balance = " ".join(text.splitlines()[-2:])
+    assert numbers(balance) == [paid, paid - total[5], commission - total[4], kept_fees], text
 
-def check_audit(order, needed, text):
-    findings = re.findall(r"^  (\S.*?) +[\d,]+ +([\d.]+) [A-Z]{3}  (.+)$", text, re.MULTILINE)
-    for harm, worst, sequence in findings:
+
+def check_outcomes(order, needed, text):
+    """Checks the lines above the search's table."""
+    pieces = [exact(piece) for piece in order["refund"]]
+    _, new, whole, given, *_ = text.splitlines()
+    owed = at_once(order, needed, sum(pieces))
+    assert numbers(new) == [owed[2], owed[5]], text
+    for line, split in [(whole, [sum(pieces)]), (given, pieces)]:
+        listed = re.findall(r"([a-z][a-z -]*) ([\d.]+) ([A-Z]{3})", line)
+        sizes = {harm: exact(size) for harm, size, _ in listed}
+        assert sizes == harms_done(order, needed, split), text
+        assert all(code == currency_of(order, harm) for harm, _, code in listed), text
+
+
+def check_findings(order, needed, text, max_pieces):
+    """Replays each row's split. Returns each harm's count, worst size and number of pieces."""
+    rows = re.findall(r"^  (\S.*?) +([\d,]+) +([\d.]+) ([A-Z]{3})  (.+)$", text, re.MULTILINE)
+    findings = {}
+    for harm, count, worst, code, sequence in rows:
         pieces = []
         for run in sequence.split(" + "):
             repeats, _, piece = run.rpartition(" x ")
             pieces += [exact(piece)] * int(repeats or 1)
         assert sum(pieces) == sum(exact(piece) for piece in order["refund"]), text
+        assert len(pieces) <= max_pieces and code == currency_of(order, harm), text
         assert old_harms(order, needed, pieces)[harm] == exact(worst), text
-    return {harm for harm, _, _ in findings}
+        findings[harm] = (int(count.replace(",", "")), exact(worst), len(pieces))
+    return findings
+
+
+def check_coverage(order, needed, text, findings, max_pieces, tries):
+    """Returns whether the search was a full one, in which case it's repeated here."""
+    splits = list(itertools.islice(every_split(order, max_pieces), tries + 1))
+    if len(splits) > tries:
+        assert f"Old, on {tries:,} splits (a sample):" in text, text
+        return False
+
+    noun = "split" if len(splits) == 1 else "splits"
+    assert f"Old, on {len(splits):,} {noun} (all that --max-pieces allows):" in text, text
+    done = collections.defaultdict(list)
+    for pieces in splits:
+        for harm, size in harms_done(order, needed, pieces).items():
+            done[harm].append((size, len(pieces)))
+    expected = {
+        harm: (len(cases), *max(cases, key=lambda case: (case[0], -case[1])))
+        for harm, cases in done.items()
+    }
+    assert findings == expected, text
+    return True
 
 
 def sections(arguments, source, exit_code):
@@ -104,17 +182,39 @@ def sections(arguments, source, exit_code):
     return done.stdout.split("\n\n")
 
 
+def check_orders(orders, condition, needed, max_pieces, tries):
+    """Returns the harms that were found, and how many of the searches were full ones."""
+    source = json.dumps({"policy": {"refund_shipping": condition}, "orders": orders})
+    statements = sections(["settle"], source, 0)
+    options = ["--max-pieces", str(max_pieces), "--tries", str(tries)]
+    *audits, summary = sections(["audit", *options], source, 1)
+    harms, full_searches, affected = set(), 0, 0
+    for order, statement, audit in zip(orders, statements, audits, strict=True):
+        check_heading(order, statement)
+        check_statement(order, needed, statement)
+        check_heading(order, audit)
+        check_outcomes(order, needed, audit)
+        findings = check_findings(order, needed, audit, max_pieces)
+        full_searches += check_coverage(order, needed, audit, findings, max_pieces, tries)
+        harms |= findings.keys()
+        affected += bool(findings or harms_done(order, needed, list(map(exact, order["refund"]))))
+    assert numbers(summary) == [affected, len(orders)], summary
+    return harms, full_searches
+
+
 def main():
-    rng, harms = random.Random(1), set()
+    rng, harms, full_searches = random.Random(1), set(), 0
+    currencies = list(itertools.product(PLACES, PLACES))
     for condition, needed in CONDITIONS * 5:
-        orders = [make_order(rng, *pair) for pair in itertools.product(PLACES, PLACES)]
-        source = json.dumps({"policy": {"refund_shipping": condition}, "orders": orders})
-        statements = sections(["settle"], source, 0)
-        *audits, _summary = sections(["audit", "--tries", "300"], source, 1)
-        for order, statement, audit in zip(orders, statements, audits, strict=True):
-            check_statement(order, needed, statement)
-            harms |= check_audit(order, needed, audit)
+        orders = [make_order(rng, *pair, 5, 5000) for pair in currencies]
+        harms |= check_orders(orders, condition, needed, max_pieces=6, tries=300)[0]
     assert len(harms) == 7, harms
+
+    # These are small enough to search in full, though some take several batches of splits.
+    for condition, needed in CONDITIONS:
+        orders = [make_order(rng, *pair, 2, 25) for pair in currencies]
+        full_searches += check_orders(orders, condition, needed, max_pieces=3, tries=1300)[1]
+    assert full_searches == len(CONDITIONS) * len(currencies)
 
 
 main()
