@@ -106,13 +106,8 @@ fn try_splits(
   }
 
   for at, outcome in Outcome.of_each(order, batch) {
-    invariant sum_up_each_harm(findings, trials)
     invariant trials.map(trial => trial.pieces)
       == (old trials).map(trial => trial.pieces) + batch[..at]
-    invariant (old trials).is_prefix_of(trials)
-    invariant every done in (old trials).size..trials.size {
-      trials[done].outcome.was_seen(order, trials[done].pieces)
-    }
 
     record_each_harm(edit findings, batch[at], outcome, trials)
     trials = proof_only(trials + [Trial { pieces: batch[at], outcome }])
@@ -186,12 +181,10 @@ pub fn Audit.of(order: Order, search: Search) -> Audit? {
   var splits = Splits(total, search), trials: ProofOnly<List<Trial>> = proof_only([])
   var findings = Harm.all.map(harm => Finding { harm }), batch = List<List<Amount>>()
   while splits.next() is some(pieces) {
-    invariant splits.total == total and splits.search == search
     invariant splits.given == trials.map(trial => trial.pieces) + batch
     invariant every waiting in batch { is_allowed(waiting, total, search.max_pieces) }
     invariant every trial in trials { is_allowed(trial.pieces, total, search.max_pieces) }
     invariant every trial in trials { trial.outcome.was_seen(order, trial.pieces) }
-    invariant sum_up_each_harm(findings, trials)
 
     batch.push(pieces)
     if batch.size == batch_size {

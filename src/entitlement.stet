@@ -73,9 +73,6 @@ pub fn entitlement(sale: Sale, condition: ShippingCondition, refunded: Amount) -
   proof conversion_keeps_order(
     refunded, sale.terms.goods, sale.terms.rate, seller_goods, sale.seller_goods,
   )
-  proof commission_keeps_order(
-    seller_goods, sale.seller_goods, sale.terms.commission, commission, sale.commission,
-  )
 
   has_shipping = condition.is_met(refunded, sale.terms.goods)
   Reversal {
@@ -120,12 +117,4 @@ proof fn conversion_keeps_order(part: Int, whole: Int, rate: Ratio, of_part: Int
 
   claim of_part <= of_whole
   claim if part == whole { of_part == of_whole }
-}
-
-// Neither the commission on a part nor the seller's share of it is more than on the whole.
-proof fn commission_keeps_order(part: Int, whole: Int, share: Int, on_part: Int, on_whole: Int) {
-  require part <= whole and 0 <= share <= 1_000_000
-  require is_commission(on_part, part, share) and is_commission(on_whole, whole, share)
-
-  claim on_part <= on_whole and part - on_part <= whole - on_whole
 }

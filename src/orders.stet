@@ -160,6 +160,8 @@ fn Entry.order(self, condition: ShippingCondition) -> Order {
   if pieces.has(0) { fail Problem.empty_piece }
   proof sums_have_same_worth(@buyer_currency, pieces, @refund)
   refund = Refund.of(sale, condition, pieces) else fail Problem.exceeds_goods
+
+  // The goods, the shipping and the refund are each converted at the same scaled rate.
   proof converts_as_written(self, terms.rate, terms.goods, @goods.units, sale.seller_goods)
   proof converts_as_written(self, terms.rate, terms.shipping, @shipping.units, sale.seller_shipping)
   proof converts_as_written(self, terms.rate, refund.total, refunded, refund.at_once().seller_goods)
@@ -218,10 +220,4 @@ proof fn converts_as_written(entry: Entry, rate: Ratio, amount: Int, written: In
   require entry.buyer_currency.is_worth(amount, written) and is_converted(converted, amount, rate)
 
   claim entry.converts_to(written, converted)
-
-  scale = 10_000 * 1_000_000_000_000
-  exact = written * entry.rate.units * entry.seller_currency.per_main_unit()
-  prove amount * rate.numerator * scale == exact * rate.denominator
-  prove (converted * scale - exact) * rate.denominator
-    == (converted * rate.denominator - amount * rate.numerator) * scale
 }

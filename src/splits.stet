@@ -127,25 +127,15 @@ fn following(pieces: [Amount], total: Count, max_pieces: Count) -> List<Amount>?
     }
   }
 
-  // The fewest pieces at the end are replaced, and `kept` are left as they were.
+  // It splits a unit off the last piece if there's room, or else moves the last cut that can move.
   (kept, ending): (Int, List<Amount>) = match pieces {
     [.., last] if last > 1 and pieces.size < max_pieces => (pieces.size - 1, [1, last - 1])
     [.., a, last] if last > 1 => (pieces.size - 2, [a + 1, last - 1])
     [.., a, b, _] => (pieces.size - 3, [a + 1, b])
-    else => {
-      prove every other: List<Amount> {
-        if is_allowed(other, total, max_pieces) { not comes_before(pieces, other) }
-      } by {
-        nothing_follows(pieces, other, total, max_pieces)
-      }
-
-      return none
-    }
+    else => return none
   }
 
   next = pieces[..kept] + ending
-  prove is_step(pieces[kept..], next[kept..], max_pieces - kept)
-  prove is_allowed(next, total, max_pieces)
   prove every other: List<Amount> {
     if is_allowed(other, total, max_pieces) {
       comes_before(pieces, other) == (other == next or comes_before(next, other))
@@ -186,13 +176,6 @@ proof fn nothing_is_between(
   if kept > 0 and other.size > 1 and other[0] == pieces[0] {
     nothing_is_between(pieces[1..], next[1..], other[1..], kept - 1, total - pieces[0], room - 1)
   }
-}
-
-proof fn nothing_follows(pieces: [Amount], other: [Amount], total: Int, room: Int) {
-  require is_allowed(pieces, total, room) and is_allowed(other, total, room)
-  require pieces.size <= 2 and (pieces[pieces.size - 1] == 1 or room == 1)
-
-  claim not comes_before(pieces, other)
 }
 
 // A sample takes turns between repeating and random splits.
