@@ -36,11 +36,13 @@ pub type Splits {
 }
   claim @count == @given.size
   claim if @upcoming is some(pieces) { is_allowed(pieces, @total, @search.max_pieces) }
+  // A sample has room for a cut, and goes on until its tries are used up.
   claim if @coverage is :sample {
     @total >= 2
       and @search.max_pieces >= 2
       and if @upcoming is none { @count == @search.tries } else { @count < @search.tries }
   }
+  // A full search has given each split before the upcoming one, once, and no other.
   claim if @coverage is :every_split {
     every pieces: List<Amount> {
       if is_allowed(pieces, @total, @search.max_pieces) {
