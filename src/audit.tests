@@ -1,3 +1,4 @@
+import ./old_refund { OldRefund }
 import ./refund { Refund }
 import ./samples { dinar_order, euro_order, yen_order }
 
@@ -54,6 +55,11 @@ test "each reported split adds up, and does the reported harm when it's replayed
     expect finding.pieces.sum() == order.refund.total
     expect finding.harm.size(Outcome.of(order, finding.pieces)) == finding.worst
   }
+}
+
+test "long splits don't pile up in memory on their way to Go" {
+  expect audit_of(euro_order(), 3000, 60).tried == 60
+  for call in OldRefund.replay.calls { expect call.args.splits.sum(pieces => pieces.size) <= 3000 }
 }
 
 test "a tie goes to the split with fewer pieces" {

@@ -99,6 +99,15 @@ test "bad input prints only a message" with scenarios {
   })
 }
 
+test "audit refuses splits of more than a million pieces" with scenarios {
+  with_tool(() => {
+    expect run_command("audit thirds.json --tries 4 --max-pieces 1000000").exit_code == 1
+    refused = run_command("audit thirds.json --tries 4 --max-pieces 1000001")
+    expect (refused.exit_code, refused.stdout) == (2, "")
+    expect refused.stderr.contains("--max-pieces")
+  })
+}
+
 test "a reader that goes away ends the tool with 141" with scenarios {
   with_tool(() => {
     process = scenarios.start_command("settle thirds.json")
