@@ -1,4 +1,5 @@
 // Tries many splits of an order's refund on the old function, and keeps the worst for each harm.
+import ./old_refund { OldRefund }
 import ./orders { Order }
 import ./outcome { Outcome }
 import ./ratio { Amount }
@@ -175,6 +176,12 @@ pub fn Audit.of(order: Order, search: Search) -> Audit? {
   claim if succeeds and result is some(audit) {
     audit.as_given.was_seen(order, order.refund.pieces)
       and audit.at_once.was_seen(order, [order.refund.total])
+  }
+
+  // Each piece takes memory on both sides of a call to Go. So whatever the search, no call has more
+  // than a million, unless the order itself does.
+  claim before OldRefund.replay(_, sent) {
+    sent.sum(pieces => pieces.size) <= max(1_000_000, order.refund.pieces.size)
   }
 
   total = try Count.of(order.refund.total)
