@@ -86,8 +86,9 @@ pub data Audit {
   trials: ProofOnly<List<Trial>>,
 }
 
-// A call to Go costs far more than the work for one split, so splits go there in batches.
-const batch_size = 256
+// A call to Go costs far more than the work for a short split, so splits go there in batches of up
+// to this many pieces. A longer split goes alone.
+const max_batch_pieces = 1024
 
 fn try_splits(
   order: Order,
@@ -186,17 +187,21 @@ pub fn Audit.of(order: Order, search: Search) -> Audit? {
 
   total = try Count.of(order.refund.total)
   var splits = Splits(total, search), trials: ProofOnly<List<Trial>> = proof_only([])
-  var findings = Harm.all.map(harm => Finding { harm }), batch = List<List<Amount>>()
+  var findings = Harm.all.map(harm => Finding { harm })
+  var batch = List<List<Amount>>(), batch_pieces = 0
   while splits.next() is some(pieces) {
     invariant splits.given == trials.map(trial => trial.pieces) + batch
     invariant every waiting in batch { is_allowed(waiting, total, search.max_pieces) }
     invariant every trial in trials { is_allowed(trial.pieces, total, search.max_pieces) }
     invariant every trial in trials { trial.outcome.was_seen(order, trial.pieces) }
 
-    batch.push(pieces)
-    if batch.size == batch_size {
+    if batch_pieces + pieces.size > max_batch_pieces {
       try_splits(order, replace(edit batch, []), edit findings, edit trials)
+      batch_pieces = 0
     }
+
+    batch_pieces += pieces.size
+    batch.push(pieces)
   }
 
   try_splits(order, batch, edit findings, edit trials)

@@ -1,8 +1,9 @@
 import ./old_refund { OldRefund }
 import ./refund { Refund }
 import ./samples { dinar_order, euro_order, yen_order }
+import ./splits { PieceCount }
 
-fn audit_of(order: Order, max_pieces: Count, tries: Count) -> Audit {
+fn audit_of(order: Order, max_pieces: PieceCount, tries: Count) -> Audit {
   Audit.of(order, Search { max_pieces, tries, seed: 1 }) else panic("something was refunded")
 }
 

@@ -10,7 +10,7 @@ import ./audit { Audit }
 import ./old_refund { OldRefund }
 import ./orders { Order }
 import ./report
-import ./splits { Count, Search }
+import ./splits { Count, PieceCount, Search }
 import ./statement
 
 // Works out partial refunds that add up.
@@ -19,9 +19,9 @@ type Command =
   | audit(file: cli.File?, AuditOptions)  // find splits that the old Go function gets wrong
 
 data AuditOptions {
-  max_pieces: Count = 6,  // split each refund into at most N pieces
-  tries: Count = 10_000,  // try at most N splits of each refund
-  seed: Int = 1,          // choose another sample of splits
+  max_pieces: PieceCount = 6,  // split each refund into at most N pieces
+  tries: Count = 10_000,       // try at most N splits of each refund
+  seed: Int = 1,               // choose another sample of splits
 }
 
 Command is cli.Cli

@@ -4,7 +4,10 @@ import ./ratio { Amount }
 
 pub type Count = Int where 1 <= it
 
-pub data Search { max_pieces: Count, tries: Count, seed: Int }
+// A split is held in memory, at over 100 bytes a piece by the time that Go has answered.
+pub type PieceCount = Int where 1 <= it <= 1_000_000
+
+pub data Search { max_pieces: PieceCount, tries: Count, seed: Int }
 
 pub type Coverage = every_split | sample
 

@@ -1,6 +1,6 @@
 fn collect(
   total: Count,
-  max_pieces: Count,
+  max_pieces: PieceCount,
   tries: Count,
   seed: Int = 1,
 ) -> (Coverage, List<List<Amount>>) {
@@ -18,7 +18,7 @@ test "a small refund is split in every way" {
 
 test "n units have 2^(n - 1) different splits" {
   total = each(1..=10)
-  found = collect(total, Int.max_value(), 512).1
+  found = collect(total, 1_000_000, 512).1
   expect found.size == 2.pow(total - 1) and Set.of(found).size == found.size
 }
 

@@ -1,5 +1,6 @@
 #!/bin/sh
-# Runs the largest amount that can be read, and a refund in 100,000 pieces, through both commands.
+# Runs the largest amount that can be read, the longest splits, and a refund in 100,000 pieces,
+# through both commands.
 set -eu
 
 # Takes the goods and the pieces.
@@ -22,6 +23,7 @@ run_both() {
 
 write_order 922337203685477.58 '922337203685477.57, 0.01'
 run_both
+run_both --max-pieces 1000000 --tries 20
 
 # The old function takes a whole cent for each piece, where 822.33 is owed for them all.
 write_order 1000 "$(yes 0.01 | head -n 100000 | paste -sd, -)"
