@@ -50,6 +50,13 @@ test "a sample finds the harms that each order is open to" {
   expect harms(dinar_order()) == Harm.all
 }
 
+test "a sample finds what many equal pieces do, even with fewer tries than pieces" {
+  // The old function takes all of each 0.04, so 30.00 where 24.67 is owed.
+  losses = audit_of(euro_order(), 750, 40).findings.filter(found => found.harm is :seller_loss)
+  expect losses.map(found => (Int(found.worst), found.pieces))
+    == [(53_300, List.filled(750, Amount(4)))]
+}
+
 test "each reported split adds up, and does the reported harm when it's replayed" {
   order = each(euro_order(), yen_order(), dinar_order())
   for finding in audit_of(order, 6, 300).findings {
