@@ -67,3 +67,18 @@ test "every split adds up, at any size" (total: Count, max_pieces: Few, tries: F
     expect pieces.sum() == total and not pieces.has(0) and pieces.size <= max_pieces
   }
 }
+
+type Many = Int where 1 <= it <= 500
+
+test "four tries are enough to repeat an even share and a tiny piece as often as is allowed" (
+  total: Count,
+  max_pieces: Many,
+  tries: Few,
+  seed: Int,
+) {
+  most = min(max_pieces, total)
+  longest = collect(total, max_pieces, 3 + tries, seed).1.filter(pieces => pieces.size == most)
+  for size in [total / most, 1] {
+    expect longest.any(pieces => pieces[1..].all(piece => piece == size))
+  }
+}
