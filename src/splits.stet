@@ -89,7 +89,7 @@ pub fn Splits.next(edit self) -> List<Amount>? {
   @upcoming = match @coverage {
     :every_split => following(pieces, @total, @search.max_pieces)
     :sample if @count == @search.tries => none
-    :sample => sampled(@total, min(@search.max_pieces, @total), @count, edit @rng)
+    :sample => sampled(@total, @search, @count, edit @rng)
   }
 
   pieces
@@ -184,23 +184,27 @@ proof fn nothing_is_between(
 }
 
 // A sample takes turns between repeating and random splits.
-fn sampled(total: Count, most: Count, turn: Count, edit rng: random.Rng) -> List<Amount> {
-  require 2 <= most <= total
-  claim is_allowed(result, total, most)
+fn sampled(total: Count, search: Search, turn: Count, edit rng: random.Rng) -> List<Amount> {
+  require 2 <= total and 2 <= search.max_pieces
+  claim is_allowed(result, total, search.max_pieces)
 
-  patterned = if turn % 2 == 1 { repeating_split(total, most, turn / 2) } else { none }
+  // Half of the tries repeat a piece, and each length needs an even split and a tiny one.
+  most = min(search.max_pieces, total)
+  lengths = (search.tries / 4).clamp(1, most - 1)
+  patterned = if turn % 2 == 1 { repeating_split(total, most, lengths, turn / 2) } else { none }
   patterned else random_split(total, rng.between(2, most), edit rng)
 }
 
 // A rounding error grows fastest when the same piece is repeated, so these splits are a remainder
-// and then equal pieces. As `index` rises, their size works inward from both an even share and the
-// smallest unit. Returns none once the two have met.
-fn repeating_split(total: Count, most: Count, index: Int) -> List<Amount>? {
-  require 2 <= most <= total and 0 <= index
+// and then equal pieces. They come in this many lengths, spread evenly up to `most`. As `index`
+// rises, the pieces' size works inward from both an even share and the smallest unit. Returns none
+// once the two have met.
+fn repeating_split(total: Count, most: PieceCount, lengths: Count, index: Int) -> List<Amount>? {
+  require lengths < most <= total and 0 <= index
   claim if result is some(pieces) { is_split(pieces, total) and pieces.size <= most }
 
-  repeats = 1 + index % (most - 1)
-  rank = index / (most - 1)
+  repeats = (1 + index % lengths) * (most - 1) / lengths
+  rank = index / lengths
   even_share = total / (repeats + 1)
   if rank >= even_share { return none }
   size: Amount = if rank % 2 == 0 { even_share - rank / 2 } else { 1 + rank / 2 }
