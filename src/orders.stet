@@ -38,7 +38,12 @@ data Entry {
 }
 
 // Fails with a json.Error or a BadOrder. One bad order refuses the whole input.
-pub fn parse(source: [u8]) -> List<Order> { json.decode_strict<Input>(source).checked_orders() }
+pub fn parse(source: [u8]) -> List<Order> {
+  // No order is dropped or changed once it has been checked.
+  claim if succeeds { Input.checked_orders returned result }
+
+  json.decode_strict<Input>(source).checked_orders()
+}
 
 fn Input.checked_orders(self) -> List<Order> {
   claim if succeeds {
@@ -55,13 +60,16 @@ fn Input.checked_orders(self) -> List<Order> {
     }
   }
 
-  // The input is only refused for an id that's there twice, or for an entry that's refused alone.
+  // The input is only refused for an id that's there twice, or for what an entry alone is
+  // refused for.
   claim if fails BadOrder { id, problem } {
     if problem is :repeated_id {
       @orders.count(entry => entry.id == id) >= 2
     } else {
       any entry in @orders {
-        entry.id == id and entry.order(@policy.refund_shipping.condition()) fails _
+        entry.id == id
+          and entry.order(@policy.refund_shipping.condition()) fails own
+          and own == problem
       }
     }
   }
