@@ -14,6 +14,7 @@
 6. Every split in a report adds up to the refund, and the old function really leaves the reported amount behind on it. A report only says that it tried all the splits if it did.
 7. Adding a piece at the end never changes the pieces that were already paid.
 8. Amounts are read exactly, and converted to the seller's own smallest unit, however many places either currency has.
+9. Each order is settled and audited under its own condition if it has one, and otherwise under the file's.
 
 ## Other rules
 - A refund is converted at the sale's rate, never at a later one.
@@ -22,6 +23,7 @@
 - Shipping is never refunded before some goods are, even under `at_least_percent` 0.
 - The seller bears the kept fees, so a full refund can leave them below zero.
 - One bad order refuses the whole input: a repeated id, an unknown field or currency, an amount with more places than its currency, a piece of zero, or pieces that exceed the goods. An empty `refund` is allowed.
+- An optional field can be left out, but can't be null.
 - An amount has to fit 64 bits as ten-thousandths, which is about 922 trillion, and a converted sale has to fit 64 bits as the seller's smallest unit. A rate can be up to about 9.2 million.
 - "Shipping refunded early" is what the old function paid, in hundredths. "Shipping not refunded" is what was owed, and includes shipping that it rounds to nothing.
 - "Commission over-returned" counts only what exceeds the whole sale's commission. A smaller excess on a partial refund is only part of the seller's gain or loss, where the conversion's error can cancel it.

@@ -35,7 +35,10 @@ data Entry {
   commission_percent: Percent,
   kept_fees: Written = 0,
   refund: List<Written>,
+  refund_shipping: WrittenCondition?,
 }
+
+Entry is Json { null_is_none = false }
 
 // Fails with a json.Error or a BadOrder. One bad order refuses the whole input.
 pub fn parse(source: [u8]) -> List<Order> {
@@ -48,8 +51,7 @@ pub fn parse(source: [u8]) -> List<Order> {
 fn Input.checked_orders(self) -> List<Order> {
   claim if succeeds {
     result.size == @orders.size and every at, order in result {
-      is_as_written(order, @orders[at])
-        and is_same_condition(order.refund.condition, @policy.refund_shipping)
+      is_as_written(order, @orders[at]) and is_under_its_condition(order, @orders[at], @policy)
     }
   }
 
@@ -67,14 +69,11 @@ fn Input.checked_orders(self) -> List<Order> {
       @orders.count(entry => entry.id == id) >= 2
     } else {
       any entry in @orders {
-        entry.id == id
-          and entry.order(@policy.refund_shipping.condition()) fails own
-          and own == problem
+        entry.id == id and entry.order(@policy) fails own and own == problem
       }
     }
   }
 
-  condition = @policy.refund_shipping.condition()
   var orders = List<Order>(), ids = Set<Text>()
   for at, entry in @orders {
     invariant every id in ids { @orders[..at].count(earlier => earlier.id == id) >= 1 }
@@ -82,11 +81,19 @@ fn Input.checked_orders(self) -> List<Order> {
     // An order that was listed twice could be refunded twice.
     if ids.has(entry.id) { fail BadOrder { id: entry.id, problem: :repeated_id } }
     ids.add(entry.id)
-    order = entry.order(condition) catch problem { fail BadOrder { id: entry.id, problem } }
+    order = entry.order(@policy) catch problem { fail BadOrder { id: entry.id, problem } }
     orders.push(order)
   }
 
   orders
+}
+
+// An order's own condition replaces the file's, for that order alone.
+spec fn is_under_its_condition(order: Order, entry: Entry, policy: Policy) -> Bool {
+  match entry.refund_shipping {
+    some(own) => is_same_condition(order.refund.condition, own)
+    none => is_same_condition(order.refund.condition, policy.refund_shipping)
+  }
 }
 
 spec fn is_same_condition(condition: ShippingCondition, written: WrittenCondition) -> Bool {
@@ -130,10 +137,10 @@ fn WrittenCondition.condition(self) -> ShippingCondition {
   }
 }
 
-fn Entry.order(self, condition: ShippingCondition) -> Order {
+fn Entry.order(self, policy: Policy) -> Order {
   claim never panics
   claim if succeeds {
-    is_as_written(result, self) and result.refund.condition == condition
+    is_as_written(result, self) and is_under_its_condition(result, self, policy)
   }
 
   // In the numbers that were written, the sale and the refund are converted to the nearest of the
@@ -167,6 +174,7 @@ fn Entry.order(self, condition: ShippingCondition) -> Order {
   pieces = @refund.map(piece => amount_in(@buyer_currency, piece, "refund"))
   if pieces.has(0) { fail Problem.empty_piece }
   proof sums_have_same_worth(@buyer_currency, pieces, @refund)
+  condition = (@refund_shipping else policy.refund_shipping).condition()
   refund = Refund.of(sale, condition, pieces) else fail Problem.exceeds_goods
 
   // The goods, the shipping and the refund are each converted at the same scaled rate.

@@ -27,6 +27,23 @@ test "each of the policy's conditions is read" {
   expect condition_of(each(`"sometimes"`, `{"at_least_percent": 101}`)) fails json.Error { .. }
 }
 
+// The valid entry, with one more field.
+fn entry_with(field: Str) -> Text { entry_json.replace(`"refund":`, field + `, "refund":`) }
+
+test "an order's own condition replaces the file's, for that order alone" {
+  written = each(`"never"`, `"any_refund"`, `{"at_least_percent": 62.5}`, `"full_refund"`)
+  own = entry_with(`"refund_shipping": ` + written).replace(`"A"`, `"B"`)
+  input = valid.replace(`"full_refund"`, `{"at_least_percent": 1}`)
+  expect parse(input.replace(entry_json, "{own}, {entry_json}"))
+      .map(order => order.refund.condition)
+    == [condition_of(written), :at_least(10_000)]
+}
+
+test "an order's own condition has only the forms that the policy's has" {
+  written = each(`"sometimes"`, `{"at_least_percent": 101}`, "null")
+  expect parse_with(entry_json, entry_with(`"refund_shipping": ` + written)) fails json.Error { .. }
+}
+
 test "an order that can't be right is refused" {
   expect parse_with("[2,", "[12.341,") fails BadOrder { id: "A", problem: :exceeds_goods }
   expect parse_with("[2,", "[0,") fails BadOrder { id: "A", problem: :empty_piece }

@@ -33,7 +33,8 @@ def rounded(amount, places):
 def make_order(rng, buyer, seller, most_pieces, largest_piece):
     unit = 10 ** PLACES[buyer]
     pieces = [rng.randint(1, largest_piece) for _ in range(rng.randint(1, most_pieces))]
-    return {
+    own = {"refund_shipping": rng.choice(CONDITIONS)[0]} if rng.random() < 0.25 else {}
+    return own | {
         "id": buyer + seller,
         "buyer_currency": buyer,
         "seller_currency": seller,
@@ -182,7 +183,12 @@ def sections(arguments, source, exit_code):
     return done.stdout.split("\n\n")
 
 
-def check_orders(orders, condition, needed, max_pieces, tries):
+def share_needed(order, file_condition):
+    condition = order.get("refund_shipping", file_condition)
+    return next(share for written, share in CONDITIONS if written == condition)
+
+
+def check_orders(orders, condition, max_pieces, tries):
     """Returns the harms that were found, and how many of the searches were full ones."""
     source = json.dumps({"policy": {"refund_shipping": condition}, "orders": orders})
     statements = sections(["settle"], source, 0)
@@ -190,6 +196,7 @@ def check_orders(orders, condition, needed, max_pieces, tries):
     *audits, summary = sections(["audit", *options], source, 1)
     harms, full_searches, affected = set(), 0, 0
     for order, statement, audit in zip(orders, statements, audits, strict=True):
+        needed = share_needed(order, condition)
         check_heading(order, statement)
         check_statement(order, needed, statement)
         check_heading(order, audit)
@@ -205,15 +212,15 @@ def check_orders(orders, condition, needed, max_pieces, tries):
 def main():
     rng, harms, full_searches = random.Random(1), set(), 0
     currencies = list(itertools.product(PLACES, PLACES))
-    for condition, needed in CONDITIONS * 5:
+    for condition, _ in CONDITIONS * 5:
         orders = [make_order(rng, *pair, 5, 5000) for pair in currencies]
-        harms |= check_orders(orders, condition, needed, max_pieces=6, tries=300)[0]
+        harms |= check_orders(orders, condition, max_pieces=6, tries=300)[0]
     assert len(harms) == 7, harms
 
     # These are small enough to search in full, though some take several batches of splits.
-    for condition, needed in CONDITIONS:
+    for condition, _ in CONDITIONS:
         orders = [make_order(rng, *pair, 2, 25) for pair in currencies]
-        full_searches += check_orders(orders, condition, needed, max_pieces=3, tries=1300)[1]
+        full_searches += check_orders(orders, condition, max_pieces=3, tries=1300)[1]
     assert full_searches == len(CONDITIONS) * len(currencies)
 
 
