@@ -22,7 +22,7 @@
 - Goods and shipping are converted and rounded separately.
 - Shipping is never refunded before some goods are, even under `at_least_percent` 0.
 - The seller bears the kept fees, so a full refund can leave them below zero.
-- One bad order refuses the whole input: a repeated id, an unknown field or currency, an amount with more places than its currency, a piece of zero, or pieces that exceed the goods. An empty `refund` is allowed.
+- One bad order refuses the whole input: a repeated id, an unknown field or currency, an amount with more places than its currency, a piece of zero, pieces that exceed the goods, or more entries in `paid` than pieces. An empty `refund` is allowed.
 - An optional field can be left out, but can't be null.
 - An amount has to fit 64 bits as ten-thousandths, which is about 922 trillion, and a converted sale has to fit 64 bits as the seller's smallest unit. A rate can be up to about 9.2 million.
 - "Shipping refunded early" is what the old function paid, in hundredths. "Shipping not refunded" is what was owed, and includes shipping that it rounds to nothing.

@@ -88,6 +88,60 @@ fn refusal(message: Str) -> CommandResult {
   CommandResult { exit_code: 2, stderr: "refunds: {message}\n" }
 }
 
+// An input with these orders, under the policy's `condition`.
+fn input_of(condition: Str, orders: [Text]) -> Text {
+  `{"policy": {"refund_shipping": "` + condition + `"}, "orders": [` + orders.join(", ") + "]}"
+}
+
+// The order in thirds.json, with other pieces and any more fields.
+fn euro_entry(pieces: Str, more: [Text]) -> Text {
+  `{"id": "A-1001", "buyer_currency": "USD", "seller_currency": "EUR", "rate": 0.9137, `
+    + `"goods": 30.00, "shipping": 5.00, "commission_percent": 10, "kept_fees": 0.30, `
+    + `"refund": [`
+    + pieces
+    + "]"
+    + more.map(field => ", {field}").join("")
+    + "}"
+}
+
+fn paid(payments: [(Str, Str)]) -> Text {
+  entries =
+    payments.map(((buyer, seller)) => { "\{\"to_buyer\": {buyer}, \"from_seller\": {seller}}" })
+
+  `"paid": [` + entries.join(", ") + "]"
+}
+
+const own_any_refund = `"refund_shipping": "any_refund"`
+
+test "audit follows an order's own condition, and doesn't compare its payments" with scenarios {
+  expected = """
+    Order A-1001: 0.07 of 30.00 USD refunded, at 0.9137 EUR per USD
+    New, on any split: buyer gets 5.07 USD, seller pays 4.62 EUR
+    Old, at once:      the same
+    Old, as given:     seller loses 0.02 EUR
+    Old, on 63 splits (all that --max-pieces allows):
+                    splits     worst  pieces
+      seller loses      60  0.02 EUR  0.03 + 0.04
+
+    The old function went wrong on 1 of 1 order.
+
+    """
+
+  entry = euro_entry("0.04, 0.03", [own_any_refund, paid([("5.04", "4.61"), ("0.03", "0.03")])])
+  with_tool(() => {
+    expect run_command("audit", input: input_of("never", [entry]))
+      == CommandResult { exit_code: 1, stdout: expected }
+  })
+}
+
+test "both commands refuse more payments than pieces" with scenarios {
+  entry = euro_entry("10.00", [paid([("10.00", "8.23"), ("10.00", "8.21")])])
+  with_tool(() => {
+    expect run_command(each("settle", "audit"), input: input_of("full_refund", [entry]))
+      == refusal("order A-1001: paid has more entries than the refund has pieces")
+  })
+}
+
 test "bad input prints only a message" with scenarios {
   with_tool(() => {
     expect run_command("audit --tries 0").exit_code == 2

@@ -6,7 +6,17 @@ import ./ratio { Amount, Ratio, is_nearest }
 import ./refund { Refund }
 import ./sale { Sale, Terms, is_converted }
 
-pub data Order { id: Text, buyer: Currency, seller: Currency, rate: ExchangeRate, refund: Refund }
+pub data Order {
+  id: Text,
+  buyer: Currency,
+  seller: Currency,
+  rate: ExchangeRate,
+  refund: Refund,
+  paid: List<Payment> = [],  // for the refund's first pieces, in order
+} where paid.size <= refund.pieces.size
+
+// What one piece moves, in the buyer's currency and in the seller's.
+pub data Payment { to_buyer: Amount, from_seller: Amount }
 
 pub data BadOrder { id: Text, problem: Problem }
 
@@ -16,6 +26,7 @@ pub type Problem =
   | too_large
   | empty_piece
   | exceeds_goods
+  | too_many_payments
 
 data Input is Json { policy: Policy, orders: List<Entry> }
 data Policy { refund_shipping: WrittenCondition }
@@ -36,9 +47,12 @@ data Entry {
   kept_fees: Written = 0,
   refund: List<Written>,
   refund_shipping: WrittenCondition?,
+  paid: List<WrittenPayment> = [],
 }
 
 Entry is Json { null_is_none = false }
+
+data WrittenPayment { to_buyer: Written, from_seller: Written }
 
 // Fails with a json.Error or a BadOrder. One bad order refuses the whole input.
 pub fn parse(source: [u8]) -> List<Order> {
@@ -126,6 +140,11 @@ spec fn is_as_written(order: Order, entry: Entry) -> Bool {
     and every at, piece in order.refund.pieces {
       piece > 0 and buyer.is_worth(piece, entry.refund[at].units)
     }
+    and order.paid.size == entry.paid.size
+    and every at, payment in order.paid {
+      buyer.is_worth(payment.to_buyer, entry.paid[at].to_buyer.units)
+        and seller.is_worth(payment.from_seller, entry.paid[at].from_seller.units)
+    }
 }
 
 fn WrittenCondition.condition(self) -> ShippingCondition {
@@ -161,6 +180,7 @@ fn Entry.order(self, policy: Policy) -> Order {
 
   claim if fails :exceeds_goods { refunded > @goods.units }
   claim if fails :too_large { not @has_room() }
+  claim if fails :too_many_payments { @paid.size > @refund.size }
 
   terms = Terms {
     goods: amount_in(@buyer_currency, @goods, "goods"),
@@ -176,12 +196,17 @@ fn Entry.order(self, policy: Policy) -> Order {
   proof sums_have_same_worth(@buyer_currency, pieces, @refund)
   condition = (@refund_shipping else policy.refund_shipping).condition()
   refund = Refund.of(sale, condition, pieces) else fail Problem.exceeds_goods
+  if @paid.size > pieces.size { fail Problem.too_many_payments }
+  paid = @paid.map(written => Payment {
+    to_buyer: amount_in(@buyer_currency, written.to_buyer, "to_buyer"),
+    from_seller: amount_in(@seller_currency, written.from_seller, "from_seller"),
+  })
 
   // The goods, the shipping and the refund are each converted at the same scaled rate.
   proof converts_as_written(self, terms.rate, terms.goods, @goods.units, sale.seller_goods)
   proof converts_as_written(self, terms.rate, terms.shipping, @shipping.units, sale.seller_shipping)
   proof converts_as_written(self, terms.rate, refund.total, refunded, refund.at_once().seller_goods)
-  Order { id: @id, buyer: @buyer_currency, seller: @seller_currency, rate: @rate, refund }
+  Order { id: @id, buyer: @buyer_currency, seller: @seller_currency, rate: @rate, refund, paid }
 }
 
 // Whether these ten-thousandths of the buyer's currency come to `converted` at the written rate.
@@ -195,6 +220,9 @@ spec fn Entry.has_whole_amounts(self) -> Bool {
     and @buyer_currency.is_whole(@shipping)
     and @seller_currency.is_whole(@kept_fees)
     and every piece in @refund { @buyer_currency.is_whole(piece) }
+    and every payment in @paid {
+      @buyer_currency.is_whole(payment.to_buyer) and @seller_currency.is_whole(payment.from_seller)
+    }
 }
 
 // Whether the sale's total fits an Int in both currencies, with a unit to spare for rounding.
@@ -216,6 +244,7 @@ pub fn BadOrder.message(self) -> Text {
     :too_large => "it's too large to count in the seller's currency"
     :empty_piece => "a piece of the refund is zero"
     :exceeds_goods => "the refund comes to more than the goods"
+    :too_many_payments => "paid has more entries than the refund has pieces"
   }
 
   "order {@id}: {reason}"

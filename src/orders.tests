@@ -44,6 +44,52 @@ test "an order's own condition has only the forms that the policy's has" {
   expect parse_with(entry_json, entry_with(`"refund_shipping": ` + written)) fails json.Error { .. }
 }
 
+fn payments_of(written: Str) -> List<Payment> {
+  parse_with(entry_json, entry_with(`"paid": ` + written))[0].paid
+}
+
+const payment_json = `{"to_buyer": 2.001, "from_seller": 849}`
+
+test "payments are read in order, each amount in its own currency" {
+  expect parse(valid)[0].paid == [] and payments_of("[]") == []
+  expect payments_of("[{payment_json}, " + `{"to_buyer": 0, "from_seller": 2.0}]`)
+    == [Payment { to_buyer: 2001, from_seller: 849 }, Payment { to_buyer: 0, from_seller: 2 }]
+}
+
+fn payments_with(from: Str, to: Str) -> List<Payment> {
+  payments_of("[{payment_json.replace(from, to)}]")
+}
+
+test "a payment needs a piece, and both of its amounts" {
+  expect payments_of("[{payment_json}, {payment_json}, {payment_json}]") fails BadOrder {
+    id: "A",
+    problem: :too_many_payments,
+  }
+
+  expect payments_with(each(`"to_buyer": 2.001, `, `, "from_seller": 849`), "") fails json.Error {
+    ..,
+  }
+
+  expect payments_of("null") fails json.Error { path: "orders[0].paid", .. }
+}
+
+test "a payment's amounts are refused as any other is" {
+  expect payments_with("2.001", "2.0001") fails BadOrder {
+    problem: :too_many_places("to_buyer", "KWD"),
+    ..,
+  }
+
+  expect payments_with("849", "849.5") fails BadOrder {
+    problem: :too_many_places("from_seller", "JPY"),
+    ..,
+  }
+
+  expect payments_with("849", each("-1", "1e30")) fails json.Error {
+    path: "orders[0].paid[0].from_seller",
+    ..,
+  }
+}
+
 test "an order that can't be right is refused" {
   expect parse_with("[2,", "[12.341,") fails BadOrder { id: "A", problem: :exceeds_goods }
   expect parse_with("[2,", "[0,") fails BadOrder { id: "A", problem: :empty_piece }
