@@ -113,6 +113,91 @@ fn paid(payments: [(Str, Str)]) -> Text {
 
 const own_any_refund = `"refund_shipping": "any_refund"`
 
+// The first order in currencies.json, refunded in full.
+fn yen_entry(payments: [(Str, Str)]) -> Text {
+  `{"id": "B-2002", "buyer_currency": "USD", "seller_currency": "JPY", "rate": 149.37, `
+    + `"goods": 59.99, "shipping": 4.99, "commission_percent": 12.5, "kept_fees": 40, `
+    + `"refund": [20.00, 9.99, 30.00], `
+    + paid(payments)
+    + "}"
+}
+
+fn thirds_entry(more: [Text]) -> Text { euro_entry("10.00, 10.00, 10.00", more) }
+
+fn paid_with_shipping() -> Text { paid([("15.00", "12.80")]) }
+
+fn settle_under_full_refund(orders: [Text]) -> CommandResult {
+  run_command("settle", input: input_of("full_refund", orders))
+}
+
+test "settle refuses a change of policy that would refund shipping twice" with scenarios {
+  with_tool(() => {
+    expect settle_under_full_refund([thirds_entry([paid_with_shipping()])]) == refusal(
+      "order A-1001: piece 1 was paid as 15.00 USD and 12.80 EUR, but comes to 10.00 USD and 8.23 EUR"
+    )
+  })
+}
+
+test "settle refuses an edited rate, and prints none of the orders before it" with scenarios {
+  edited = thirds_entry([paid([("10.00", "8.23"), ("10.00", "8.21")])]).replace("0.9137", "0.9141")
+  with_tool(() => {
+    expect settle_under_full_refund([yen_entry([]), edited]) == refusal(
+      "order A-1001: piece 2 was paid as 10.00 USD and 8.21 EUR, but comes to 10.00 USD and 8.22 EUR"
+    )
+  })
+}
+
+test "settle names the first piece that differs, of the first order that has one" with scenarios {
+  yen = yen_entry([("20", "2614"), ("9.98", "1306"), ("0", "0")])
+  with_tool(() => {
+    expect settle_under_full_refund([yen, thirds_entry([paid_with_shipping()])]) == refusal(
+      "order B-2002: piece 2 was paid as 9.98 USD and 1306 JPY, but comes to 9.99 USD and 1306 JPY"
+    )
+  })
+}
+
+test "a bad order is reported ahead of an earlier payment that differs" with scenarios {
+  orders = [thirds_entry([paid_with_shipping()]), yen_entry([("20.00", "2613.97")])]
+  with_tool(() => {
+    expect settle_under_full_refund(orders)
+      == refusal("order B-2002: from_seller has more decimal places than JPY does")
+  })
+}
+
+test "an order that stays on its first condition is settled as it was paid" with scenarios {
+  expected = """
+    Order A-1001: 30.00 of 30.00 USD refunded, at 0.9137 EUR per USD
+    piece  goods  shipping  to buyer  converted  commission  from seller
+             USD       USD       USD        EUR         EUR          EUR
+    1      10.00      5.00     15.00      13.71        0.91        12.80
+    2      10.00      0.00     10.00       9.13        0.92         8.21
+    3      10.00      0.00     10.00       9.14        0.91         8.23
+    total  30.00      5.00     35.00      31.98        2.74        29.24
+    The seller was paid 28.94 EUR, and is left with -0.30.
+    The marketplace keeps 0.00 of commission and 0.30 of other fees.
+
+    Order B-2002: 59.99 of 59.99 USD refunded, at 149.37 JPY per USD
+    piece  goods  shipping  to buyer  converted  commission  from seller
+             USD       USD       USD        JPY         JPY          JPY
+    1      20.00      0.00     20.00       2987         373         2614
+    2       9.99      0.00      9.99       1493         187         1306
+    3      30.00      4.99     34.99       5226         560         4666
+    total  59.99      4.99     64.98       9706        1120         8586
+    The seller was paid 8546 JPY, and is left with -40.
+    The marketplace keeps 0 of commission and 40 of other fees.
+
+    """
+
+  orders = [
+    thirds_entry([own_any_refund, paid_with_shipping()]),
+    yen_entry([("20", "2614"), ("9.99", "1306")]),
+  ]
+
+  with_tool(() => {
+    expect settle_under_full_refund(orders) == CommandResult { stdout: expected }
+  })
+}
+
 test "audit follows an order's own condition, and doesn't compare its payments" with scenarios {
   expected = """
     Order A-1001: 0.07 of 30.00 USD refunded, at 0.9137 EUR per USD
