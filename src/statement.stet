@@ -3,6 +3,7 @@ import printf
 import unicode
 import ./entitlement { Reversal }
 import ./orders { Order }
+import ./payments { all_agree }
 
 pub fn heading(order: Order) -> Text {
   id = printf.replace_control_chars(order.id)
@@ -13,6 +14,9 @@ pub fn heading(order: Order) -> Text {
 }
 
 pub fn text(order: Order) -> Text {
+  // No statement contradicts what has been paid, or its later pieces could pay something twice.
+  proved require all_agree(order.paid, order.refund.reversals())
+
   (buyer, seller) = (order.buyer.code, order.seller.code)
   var rows: List<List<Text>> = [
     ["piece", "goods", "shipping", "to buyer", "converted", "commission", "from seller"],
