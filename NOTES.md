@@ -1,7 +1,8 @@
 # Notes
 
 ## Open questions about the spec
-- **Can the policy change between pieces?** One policy covers the whole file, and nothing records what was paid. If a first piece was paid under `any_refund` and the file then says `full_refund`, the statement moves the shipping to the last piece without a warning, and paying that piece refunds it twice. An edited rate or earlier piece goes unnoticed too. The input could instead say what has been paid.
+- **How is an order settled once the old function has paid some of it?** If a payment is off by a cent, listing it in `paid` makes `settle` refuse the input, and leaving it out loses the check. If it has a fraction of a yen, it's a bad order even for `audit`. The next piece could instead make up the difference.
+- **Should a payment be able to exceed the limit on amounts?** It's read like any other, so a piece that comes to more than about 922 trillion, with its shipping or once it's converted, can be settled but can't be listed in `paid`.
 - **Should one currency on both sides need a rate of 1?** USD to USD at 0.9137 is accepted, so the buyer gets 35.00 where the seller and the marketplace pay 31.98. It could be refused.
 - **Should a sample aim at the shipping threshold?** It doesn't know the policy. On 1,200 KWD at `at_least_percent` 50, it finds no early shipping, though 599.996 + 600.004 has it.
 
@@ -15,6 +16,7 @@
 7. Adding a piece at the end never changes the pieces that were already paid.
 8. Amounts are read exactly, and converted to the seller's own smallest unit, however many places either currency has.
 9. Each order is settled and audited under its own condition if it has one, and otherwise under the file's.
+10. `settle` never prints a statement that disagrees with a payment in `paid`, and never refuses an input for payments that all agree.
 
 ## Other rules
 - A refund is converted at the sale's rate, never at a later one.

@@ -9,6 +9,7 @@ import system
 import ./audit { Audit }
 import ./old_refund { OldRefund }
 import ./orders { Order }
+import ./payments
 import ./report
 import ./splits { Count, PieceCount, Search }
 import ./statement
@@ -48,7 +49,16 @@ fn print(output: Str) {
 fn run_settle(file: cli.File?) -> u8 {
   claim never uses OldRefund
 
-  print(read_orders(file).map(order => statement.text(order)).join("\n"))
+  // An input that was read is never refused for payments that all agree.
+  claim if fails :bad_input(_) {
+    read_orders failed _ or any read_orders returned given {
+      any order in given { not payments.all_agree(order.paid, order.refund.reversals()) }
+    }
+  }
+
+  all_orders = read_orders(file)
+  payments.check(all_orders) catch mismatch { fail Failure.bad_input(mismatch.message()) }
+  print(all_orders.map(order => statement.text(order)).join("\n"))
   0
 }
 

@@ -176,11 +176,68 @@ def check_coverage(order, needed, text, findings, max_pieces, tries):
     return True
 
 
-def sections(arguments, source, exit_code):
+def payments(order, needed):
+    """What each piece comes to for the buyer and the seller."""
+    totals = [(0, 0)]
+    for refunded in itertools.accumulate(map(exact, order["refund"])):
+        owed = at_once(order, needed, refunded)
+        totals.append((owed[2], owed[5]))
+    return [(b[0] - a[0], b[1] - a[1]) for a, b in itertools.pairwise(totals)]
+
+
+def money(order, amounts):
+    codes = order["buyer_currency"], order["seller_currency"]
+    return " and ".join(f"{float(n):.{PLACES[code]}f} {code}" for n, code in zip(amounts, codes))
+
+
+def edited(rng, order):
+    """Changes one thing that the order's pieces may depend on, or nothing."""
+    edits = [
+        {},
+        {"refund_shipping": rng.choice(CONDITIONS)[0]},
+        {"refund": order["refund"][::-1]},
+        {"shipping": 0},
+        {"commission_percent": 10},
+        {"rate": 1},
+    ]
+    return order | rng.choice(edits)
+
+
+def check_payments(rng, orders, condition):
+    """Pays each order's first pieces, and then edits it. Returns whether settle refuses them."""
+    unpaid, with_paid, refusals = [], [], []
+    for order in orders:
+        paid = payments(order, share_needed(order, condition))
+        paid = paid[: rng.randint(0, len(paid))]
+        order = edited(rng, order)
+        unpaid.append(order)
+        written = [{"to_buyer": float(a), "from_seller": float(b)} for a, b in paid]
+        with_paid.append(order | {"paid": written})
+        due = payments(order, share_needed(order, condition))
+        refusals += [
+            f"refunds: order {order['id']}: piece {number} was paid as {money(order, was)}, "
+            f"but comes to {money(order, now)}\n"
+            for number, (was, now) in enumerate(zip(paid, due), 1)
+            if was != now
+        ]
+
+    expected = (2, "", refusals[0]) if refusals else run(["settle"], unpaid, condition)
+    assert run(["settle"], with_paid, condition) == expected, with_paid
+    assert refusals or expected[0] == 0, expected
+    return bool(refusals)
+
+
+def run(arguments, orders, condition):
+    source = json.dumps({"policy": {"refund_shipping": condition}, "orders": orders})
     command = [os.environ["PROGRAM"], *arguments]
     done = subprocess.run(command, input=source, capture_output=True, text=True)
-    assert done.returncode == exit_code, done.stderr
-    return done.stdout.split("\n\n")
+    return done.returncode, done.stdout, done.stderr
+
+
+def sections(arguments, orders, condition, expected_code):
+    exit_code, output, errors = run(arguments, orders, condition)
+    assert exit_code == expected_code, errors
+    return output.split("\n\n")
 
 
 def share_needed(order, file_condition):
@@ -190,10 +247,9 @@ def share_needed(order, file_condition):
 
 def check_orders(orders, condition, max_pieces, tries):
     """Returns the harms that were found, and how many of the searches were full ones."""
-    source = json.dumps({"policy": {"refund_shipping": condition}, "orders": orders})
-    statements = sections(["settle"], source, 0)
+    statements = sections(["settle"], orders, condition, 0)
     options = ["--max-pieces", str(max_pieces), "--tries", str(tries)]
-    *audits, summary = sections(["audit", *options], source, 1)
+    *audits, summary = sections(["audit", *options], orders, condition, 1)
     harms, full_searches, affected = set(), 0, 0
     for order, statement, audit in zip(orders, statements, audits, strict=True):
         needed = share_needed(order, condition)
@@ -222,6 +278,12 @@ def main():
         orders = [make_order(rng, *pair, 2, 25) for pair in currencies]
         full_searches += check_orders(orders, condition, max_pieces=3, tries=1300)[1]
     assert full_searches == len(CONDITIONS) * len(currencies)
+
+    refused = collections.Counter()
+    for condition, _ in CONDITIONS * 40:
+        orders = [make_order(rng, *pair, 5, 5000) for pair in rng.sample(currencies, 2)]
+        refused[check_payments(rng, orders, condition)] += 1
+    assert min(refused[True], refused[False]) >= 40, refused
 
 
 main()
