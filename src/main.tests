@@ -227,6 +227,42 @@ test "both commands refuse more payments than pieces" with scenarios {
   })
 }
 
+fn in_dollars(entry: Str, rate: Str) -> Text { entry.replace("EUR", "USD").replace("0.9137", rate) }
+
+test "both commands refuse one currency at a rate other than 1" with scenarios {
+  entry = in_dollars(thirds_entry([]), each("0.9137", "1.000000000001", "2"))
+  with_tool(() => {
+    expect run_command(each("settle", "audit"), input: input_of("full_refund", [entry]))
+      == refusal("order A-1001: the rate must be 1 when both currencies are the same")
+  })
+}
+
+test "one currency is settled at 1, however that's written" with scenarios {
+  expected = """
+    Order A-1001: 15.00 of 30.00 USD refunded, at 1 USD per USD
+    piece  goods  shipping  to buyer  converted  commission  from seller
+             USD       USD       USD        USD         USD          USD
+    1      14.99      0.00     14.99      14.99        1.50        13.49
+    2       0.01      5.00      5.01       5.01        0.00         5.01
+    total  15.00      5.00     20.00      20.00        1.50        18.50
+    The seller was paid 31.70 USD, and is left with 13.20.
+    The marketplace keeps 1.50 of commission and 0.30 of other fees.
+
+    """
+
+  more: List<Text> = [
+    `"refund_shipping": {"at_least_percent": 50}`,
+    paid([("14.99", "13.49"), ("5.01", "5.01")]),
+  ]
+
+  rate = each("1", "1.000", "1.00000000000000000000", "1e0", "10E-1", "0.01e+2")
+  entry = in_dollars(euro_entry("14.99, 0.01", more), rate)
+  with_tool(() => {
+    expect run_command("settle", input: input_of("never", [entry]))
+      == CommandResult { stdout: expected }
+  })
+}
+
 test "bad input prints only a message" with scenarios {
   with_tool(() => {
     expect run_command("audit --tries 0").exit_code == 2
