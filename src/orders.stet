@@ -171,6 +171,14 @@ fn Entry.order(self, policy: Policy) -> Order {
       and @converts_to(refunded, result.refund.at_once().seller_goods)
   }
 
+  // With one currency on both sides, each piece gives the buyer exactly what the seller and the
+  // marketplace pay.
+  claim if succeeds and @buyer_currency == @seller_currency {
+    every piece in result.refund.reversals() {
+      piece.to_buyer() == piece.from_seller() + piece.commission
+    }
+  }
+
   // An order is only refused for a fault that it has.
   claim never fails :repeated_id
   claim if fails :too_many_places(_, _) { not @has_whole_amounts() }
