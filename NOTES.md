@@ -3,7 +3,6 @@
 ## Open questions about the spec
 - **How is an order settled once the old function has paid some of it?** If a payment is off by a cent, listing it in `paid` makes `settle` refuse the input, and leaving it out loses the check. If it has a fraction of a yen, it's a bad order even for `audit`. The next piece could instead make up the difference.
 - **Should a payment be able to exceed the limit on amounts?** It's read like any other, so a piece that comes to more than about 922 trillion, with its shipping or once it's converted, can be settled but can't be listed in `paid`.
-- **Should one currency on both sides need a rate of 1?** USD to USD at 0.9137 is accepted, so the buyer gets 35.00 where the seller and the marketplace pay 31.98. It could be refused.
 - **Should a sample aim at the shipping threshold?** It doesn't know the policy. On 1,200 KWD at `at_least_percent` 50, it finds no early shipping, though 599.996 + 600.004 has it.
 
 ## Rules that must always hold
@@ -17,6 +16,7 @@
 8. Amounts are read exactly, and converted to the seller's own smallest unit, however many places either currency has.
 9. Each order is settled and audited under its own condition if it has one, and otherwise under the file's.
 10. `settle` never prints a statement that disagrees with a payment in `paid`, and never refuses an input for payments that all agree.
+11. With one currency on both sides, the buyer gets exactly what the seller and the marketplace pay.
 
 ## Other rules
 - A refund is converted at the sale's rate, never at a later one.
@@ -24,7 +24,7 @@
 - Goods and shipping are converted and rounded separately.
 - Shipping is never refunded before some goods are, even under `at_least_percent` 0.
 - The seller bears the kept fees, so a full refund can leave them below zero.
-- One bad order refuses the whole input: a repeated id, an unknown field or currency, an amount with more places than its currency, a piece of zero, pieces that exceed the goods, or more entries in `paid` than pieces. An empty `refund` is allowed.
+- One bad order refuses the whole input: a repeated id, an unknown field or currency, one currency on both sides at a rate other than 1, an amount with more places than its currency, a piece of zero, pieces that exceed the goods, or more entries in `paid` than pieces. An empty `refund` is allowed.
 - An optional field can be left out, but can't be null.
 - An amount has to fit 64 bits as ten-thousandths, which is about 922 trillion, and a converted sale has to fit 64 bits as the seller's smallest unit. A rate can be up to about 9.2 million.
 - "Shipping refunded early" is what the old function paid, in hundredths. "Shipping not refunded" is what was owed, and includes shipping that it rounds to nothing.

@@ -22,6 +22,7 @@ pub data BadOrder { id: Text, problem: Problem }
 
 pub type Problem =
   | repeated_id
+  | rate_is_not_one
   | too_many_places(field: Text, currency: Text)
   | too_large
   | empty_piece
@@ -181,6 +182,7 @@ fn Entry.order(self, policy: Policy) -> Order {
 
   // An order is only refused for a fault that it has.
   claim never fails :repeated_id
+  claim if fails :rate_is_not_one { @buyer_currency == @seller_currency and @rate != 1 }
   claim if fails :too_many_places(_, _) { not @has_whole_amounts() }
   claim if fails :empty_piece {
     any piece in @refund { piece == 0 }
@@ -190,6 +192,7 @@ fn Entry.order(self, policy: Policy) -> Order {
   claim if fails :too_large { not @has_room() }
   claim if fails :too_many_payments { @paid.size > @refund.size }
 
+  if @buyer_currency == @seller_currency and @rate != 1 { fail Problem.rate_is_not_one }
   terms = Terms {
     goods: amount_in(@buyer_currency, @goods, "goods"),
     shipping: amount_in(@buyer_currency, @shipping, "shipping"),
@@ -248,6 +251,7 @@ fn amount_in(currency: Currency, written: Written, field: Str) -> Amount {
 pub fn BadOrder.message(self) -> Text {
   reason: Text = match @problem {
     :repeated_id => "it's listed twice"
+    :rate_is_not_one => "the rate must be 1 when both currencies are the same"
     :too_many_places(field, currency) => "{field} has more decimal places than {currency} does"
     :too_large => "it's too large to count in the seller's currency"
     :empty_piece => "a piece of the refund is zero"

@@ -78,6 +78,13 @@ pub fn Refund.reversals(self) -> List<Reversal> {
   // No piece pays the seller.
   claim every reversal in result { reversal.commission <= reversal.seller_goods }
 
+  // At one unit for one, each piece is the same on both sides.
+  claim if @sale.terms.rate.numerator == @sale.terms.rate.denominator {
+    every reversal in result {
+      reversal.seller_goods == reversal.goods and reversal.seller_shipping == reversal.shipping
+    }
+  }
+
   var reversals = List<Reversal>(), refunded: Amount = 0
   for at, piece in @pieces {
     invariant refunded == @pieces[..at].sum() and refunded <= @total

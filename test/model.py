@@ -10,7 +10,7 @@ import re
 import subprocess
 from fractions import Fraction
 
-PLACES = {"JPY": 0, "USD": 2, "KWD": 3, "CLF": 4}
+PLACES = {"JPY": 0, "USD": 2, "KWD": 3, "CLF": 4, "KRW": 0, "EUR": 2, "BHD": 3, "UYW": 4}
 NEVER = 2  # No refund reaches twice the goods.
 
 # Each condition, with the share of the goods that it needs.
@@ -38,7 +38,7 @@ def make_order(rng, buyer, seller, most_pieces, largest_piece):
         "id": buyer + seller,
         "buyer_currency": buyer,
         "seller_currency": seller,
-        "rate": rng.randint(1, 99_999) / 10 ** rng.randint(2, 7),
+        "rate": 1 if buyer == seller else rng.randint(1, 99_999) / 10 ** rng.randint(2, 7),
         "goods": (sum(pieces) + rng.choice([0, 0, 1, 3000])) / unit,
         "shipping": rng.randint(0, 900) / unit,
         "commission_percent": rng.randint(0, 3000) / 100,
@@ -267,7 +267,9 @@ def check_orders(orders, condition, max_pieces, tries):
 
 def main():
     rng, harms, full_searches = random.Random(1), set(), 0
-    currencies = list(itertools.product(PLACES, PLACES))
+    # Only different currencies can have the same places and a rate other than 1.
+    codes, twins = list(PLACES)[:4], list(PLACES)[4:]
+    currencies = [*itertools.product(codes, codes), *zip(codes, twins)]
     for condition, _ in CONDITIONS * 5:
         orders = [make_order(rng, *pair, 5, 5000) for pair in currencies]
         harms |= check_orders(orders, condition, max_pieces=6, tries=300)[0]
