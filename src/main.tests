@@ -55,6 +55,18 @@ test "audit reports each harm, and exits with 1" with scenarios {
   })
 }
 
+test "audit finds shipping that's refunded just below a threshold" with scenarios {
+  input = `{"policy": {"refund_shipping": {"at_least_percent": 50}}, "orders": [{"id": "K", `
+    + `"buyer_currency": "KWD", "seller_currency": "USD", "rate": 3.2573, "goods": 1200, `
+    + `"shipping": 5, "commission_percent": 10, "refund": [1200]}]}`
+  with_tool(() => {
+    rows = run_command(each("audit", "audit --tries 5"), input: input).stdout
+      .lines()
+      .map(line => line.words().list().join(" "))
+    expect rows.has("shipping refunded early 1 5.000 KWD 599.999 + 600.001")
+  })
+}
+
 test "--seed chooses the sample" with scenarios {
   with_tool(() => {
     sample = run_command("audit thirds.json --tries 200").stdout
