@@ -2,8 +2,9 @@
 import ./old_refund { OldRefund }
 import ./orders { Order }
 import ./outcome { Outcome }
+import ./policy { is_just_short }
 import ./ratio { Amount }
-import ./splits { Count, Coverage, Search, Splits, has_each_split, is_allowed }
+import ./splits { Count, Coverage, Search, Splits, has_each_split, is_allowed, is_cut_at }
 
 pub type Party = buyer | seller
 
@@ -154,6 +155,19 @@ pub fn Audit.of(order: Order, search: Search) -> Audit? {
         search.max_pieces,
       )
       :sample => audit.tried == search.tries
+    }
+  }
+
+  // From five tries up, a sample cuts the refund at the last amount that's short of a percentage.
+  spec condition = order.refund.condition
+  spec goods = order.refund.sale.terms.goods
+  claim if succeeds and result is some(audit) and audit.coverage is :sample {
+    every short in 1..order.refund.total {
+      if search.tries >= 5
+          and condition is :at_least(_)
+          and is_just_short(condition, short, goods) {
+        any trial in audit.trials { is_cut_at(trial.pieces, short) }
+      }
     }
   }
 

@@ -1,5 +1,7 @@
 import ./old_refund { OldRefund }
+import ./ratio { Millionths }
 import ./refund { Refund }
+import ./sale { Sale, Terms }
 import ./samples { dinar_order, euro_order, yen_order }
 import ./splits { PieceCount }
 
@@ -55,6 +57,27 @@ test "a sample finds what many equal pieces do, even with fewer tries than piece
   losses = audit_of(euro_order(), 750, 40).findings.filter(found => found.harm is :seller_loss)
   expect losses.map(found => (Int(found.worst), found.pieces))
     == [(53_300, List.filled(750, Amount(4)))]
+}
+
+type Fils = Int where 1 <= it <= 300
+
+test "once a refund meets a percentage, five tries find any early shipping that two pieces can" (
+  refunded: Fils,
+  unrefunded: u8,
+  share: Millionths,
+) {
+  dinars = dinar_order()
+  goods = refunded + unrefunded
+  sale = Sale.of(Terms { ..dinars.refund.sale.terms, goods }) else panic("it fits")
+  refund = Refund.of(sale, :at_least(share), [refunded]) else panic("it's within the goods")
+  if not refund.condition.is_met(refunded, goods) { return }
+  order = Order { ..dinars, refund }
+  (sample, full) = (audit_of(order, 2, 5), audit_of(order, 2, refunded))
+  expect has_early_shipping(sample) == has_early_shipping(full)
+}
+
+fn has_early_shipping(audit: Audit) -> Bool {
+  audit.findings.any(finding => finding.harm is :early_shipping)
 }
 
 test "each reported split adds up, and does the reported harm when it's replayed" {

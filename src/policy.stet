@@ -30,6 +30,12 @@ pub spec fn allows_shipping(condition: ShippingCondition, refunded: Int, goods: 
   }
 }
 
+// Whether `refunded` is the largest amount that doesn't meet the condition.
+pub spec fn is_just_short(condition: ShippingCondition, refunded: Int, goods: Int) -> Bool {
+  not allows_shipping(condition, refunded, goods)
+    and allows_shipping(condition, refunded + 1, goods)
+}
+
 expect not ShippingCondition.not_refunded.is_met(100, 100)
 expect ShippingCondition.any_refund.is_met(1, 100)
 expect not ShippingCondition.any_refund.is_met(0, 100)

@@ -19,6 +19,10 @@ pub spec fn is_allowed(pieces: [Amount], total: Int, max_pieces: Int) -> Bool {
   is_split(pieces, total) and 1 <= pieces.size <= max_pieces
 }
 
+pub spec fn is_cut_at(pieces: [Amount], first: Int) -> Bool {
+  pieces.size == 2 and pieces[0] == first
+}
+
 // Whether `tried` has each split that's allowed, exactly once.
 pub spec fn has_each_split(tried: [List<Amount>], total: Int, max_pieces: Int) -> Bool {
   every pieces: List<Amount> {
