@@ -3,7 +3,6 @@
 ## Open questions about the spec
 - **How is an order settled once the old function has paid some of it?** If a payment is off by a cent, listing it in `paid` makes `settle` refuse the input, and leaving it out loses the check. If it has a fraction of a yen, it's a bad order even for `audit`. The next piece could instead make up the difference.
 - **Should a payment be able to exceed the limit on amounts?** It's read like any other, so a piece that comes to more than about 922 trillion, with its shipping or once it's converted, can be settled but can't be listed in `paid`.
-- **Should a sample aim at the shipping threshold?** It doesn't know the policy. On 1,200 KWD at `at_least_percent` 50, it finds no early shipping, though 599.996 + 600.004 has it.
 
 ## Rules that must always hold
 1. Refunding in pieces gives exactly the same totals as refunding the same amount at once.

@@ -200,7 +200,10 @@ pub fn Audit.of(order: Order, search: Search) -> Audit? {
   }
 
   total = try Count.of(order.refund.total)
-  var splits = Splits(total, search), trials: ProofOnly<List<Trial>> = proof_only([])
+
+  // The old function's rounding is likeliest to refund shipping early just below the threshold.
+  cut = order.refund.condition.just_short_of_share(order.refund.sale.terms.goods)
+  var splits = Splits(total, search, cut), trials: ProofOnly<List<Trial>> = proof_only([])
   var findings = Harm.all.map(harm => Finding { harm })
   var batch = List<List<Amount>>(), batch_pieces = 0
   while splits.next() is some(pieces) {

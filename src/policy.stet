@@ -21,6 +21,21 @@ pub fn ShippingCondition.threshold(self) -> Millionths? {
   }
 }
 
+// The largest amount that's short of an `at_least` condition. It's none for any other condition,
+// and if the share of the goods is nothing.
+pub fn ShippingCondition.just_short_of_share(self, goods: Amount) -> Amount? {
+  claim every refunded: Int {
+    if refunded > 0 {
+      (result is some(short) and short == refunded)
+        == (self is :at_least(_) and is_just_short(self, refunded, goods))
+    }
+  }
+
+  :at_least(share) = self else return none
+  needed = goods.mul_div(share, million, :ceiling) else never
+  Amount.of(needed - 1)
+}
+
 pub spec fn allows_shipping(condition: ShippingCondition, refunded: Int, goods: Int) -> Bool {
   refunded > 0 and match condition {
     :not_refunded => false
@@ -44,3 +59,11 @@ expect not ShippingCondition.at_least(500_000).is_met(50, 101)
 expect ShippingCondition.full_refund.is_met(100, 100)
 expect not ShippingCondition.full_refund.is_met(Int.max_value() - 1, Int.max_value())
 expect not ShippingCondition.full_refund.is_met(0, 0)
+expect ShippingCondition.at_least(500_000).just_short_of_share(100) == 49
+expect ShippingCondition.at_least(500_000).just_short_of_share(101) == 50
+
+expect ShippingCondition.at_least(million).just_short_of_share(Int.max_value())
+  == Int.max_value() - 1
+
+expect ShippingCondition.at_least(0).just_short_of_share(100) is none
+expect ShippingCondition.full_refund.just_short_of_share(100) is none

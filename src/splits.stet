@@ -30,11 +30,16 @@ pub spec fn has_each_split(tried: [List<Amount>], total: Int, max_pieces: Int) -
   }
 }
 
+// The fifth try would be a random one, so a split that takes its place loses no repeating one.
+const cut_turn = 4
+
 // Gives every split if there are no more than `search.tries`, and otherwise that many of them.
-// A sample may have the same split twice.
+// A sample may have the same split twice. From five tries up, it has the split in two whose first
+// piece is `cut`, if there's such a split.
 pub type Splits {
   pub readonly total: Count,
   pub readonly search: Search,
+  pub readonly cut: Amount?,
   pub readonly coverage: Coverage,
   pub readonly count: Int = 0,
   pub readonly given: ProofOnly<List<List<Amount>>> = proof_only([]),
@@ -49,6 +54,10 @@ pub type Splits {
       and @search.max_pieces >= 2
       and if @upcoming is none { @count == @search.tries } else { @count < @search.tries }
   }
+  claim if @coverage is :sample and @cut is some(first) and 0 < first < @total {
+    (if @count == cut_turn and @upcoming is some(pieces) { is_cut_at(pieces, first) })
+      and if @count > cut_turn { is_cut_at(@given[cut_turn], first) }
+  }
   // A full search has given each split before the upcoming one, once, and no other.
   claim if @coverage is :every_split {
     every pieces: List<Amount> {
@@ -58,8 +67,9 @@ pub type Splits {
     }
   }
 
-pub fn Splits.new(total: Count, search: Search) -> Splits {
-  claim result.total == total and result.search == search and result.given.is_empty()
+pub fn Splits.new(total: Count, search: Search, cut: Amount? = none) -> Splits {
+  claim result.total == total and result.search == search and result.cut == cut
+  claim result.given.is_empty()
 
   most = min(search.max_pieces, total)
   coverage: Coverage = if most == 1 or has_at_most(search.tries, total, most) {
@@ -68,11 +78,12 @@ pub fn Splits.new(total: Count, search: Search) -> Splits {
     :sample
   }
 
-  Splits { total, search, coverage, upcoming: [total], rng: random.new(search.seed) }
+  Splits { total, search, cut, coverage, upcoming: [total], rng: random.new(search.seed) }
 }
 
 pub fn Splits.next(edit self) -> List<Amount>? {
   claim @total == old @total and @search == old @search and @coverage == old @coverage
+  claim @cut == old @cut
   claim if result is some(pieces) {
     is_allowed(pieces, @total, @search.max_pieces) and @given == old @given + [pieces]
   } else {
@@ -93,7 +104,7 @@ pub fn Splits.next(edit self) -> List<Amount>? {
   @upcoming = match @coverage {
     :every_split => following(pieces, @total, @search.max_pieces)
     :sample if @count == @search.tries => none
-    :sample => sampled(@total, @search, @count, edit @rng)
+    :sample => sampled(@total, @search, @cut, @count, edit @rng)
   }
 
   pieces
@@ -188,7 +199,13 @@ proof fn nothing_is_between(
 }
 
 // A sample takes turns between repeating and random splits.
-fn sampled(total: Count, search: Search, turn: Count, edit rng: random.Rng) -> List<Amount> {
+fn sampled(
+  total: Count,
+  search: Search,
+  cut: Amount?,
+  turn: Count,
+  edit rng: random.Rng,
+) -> List<Amount> {
   require 2 <= total and 2 <= search.max_pieces
   claim is_allowed(result, total, search.max_pieces)
 
@@ -196,7 +213,12 @@ fn sampled(total: Count, search: Search, turn: Count, edit rng: random.Rng) -> L
   most = min(search.max_pieces, total)
   lengths = (search.tries / 4).clamp(1, most - 1)
   patterned = if turn % 2 == 1 { repeating_split(total, most, lengths, turn / 2) } else { none }
-  patterned else random_split(total, rng.between(2, most), edit rng)
+  pieces = patterned else random_split(total, rng.between(2, most), edit rng)
+
+  // The split that gives way is still drawn, so that the cut changes none of the later ones.
+  if turn == cut_turn and cut is some(first) and 0 < first < total { return [first, total - first] }
+
+  pieces
 }
 
 // A rounding error grows fastest when the same piece is repeated, so these splits are a remainder

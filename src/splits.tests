@@ -3,8 +3,9 @@ fn collect(
   max_pieces: PieceCount,
   tries: Count,
   seed: Int = 1,
+  cut: Amount? = none,
 ) -> (Coverage, List<List<Amount>>) {
-  var splits = Splits(total, Search { max_pieces, tries, seed }), found = List<List<Amount>>()
+  var splits = Splits(total, Search { max_pieces, tries, seed }, cut), found = List<List<Amount>>()
   while splits.next() is some(pieces) { found.push(pieces) }
   (splits.coverage, found)
 }
@@ -75,10 +76,23 @@ test "four tries are enough to repeat an even share and a tiny piece as often as
   max_pieces: Many,
   tries: Few,
   seed: Int,
+  cut: Amount?,
 ) {
   most = min(max_pieces, total)
-  longest = collect(total, max_pieces, 3 + tries, seed).1.filter(pieces => pieces.size == most)
+  longest = collect(total, max_pieces, 3 + tries, seed, cut).1.filter(pieces => pieces.size == most)
   for size in [total / most, 1] {
     expect longest.any(pieces => pieces[1..].all(piece => piece == size))
   }
+}
+
+test "a cut takes the place of a sample's fifth split, and changes nothing else" {
+  (tries, first) = (each(1..=12), each(0, 1, 1499, 2999, 3000, 3001))
+  var expected = collect(3000, 6, tries).1
+  if tries >= 5 and 0 < first < 3000 { expected[4] = [first, 3000 - first] }
+  expect collect(3000, 6, tries, cut: first).1 == expected
+}
+
+test "a cut doesn't change a full search" {
+  max_pieces = each(1, 3)
+  expect collect(4, max_pieces, 7, cut: 2) == collect(4, max_pieces, 7)
 }

@@ -176,6 +176,16 @@ def check_coverage(order, needed, text, findings, max_pieces, tries):
     return True
 
 
+def check_threshold(order, needed, text, findings):
+    """A percentage's search has to cut just short of it, so it finds any harm that's done there."""
+    unit = 10 ** PLACES[order["buyer_currency"]]
+    short = Fraction(math.ceil(needed * exact(order["goods"]) * unit) - 1, unit)
+    refunded = sum(exact(piece) for piece in order["refund"])
+    if 0 < short < refunded:
+        for harm, size in harms_done(order, needed, [short, refunded - short]).items():
+            assert harm in findings and findings[harm][1] >= size, text
+
+
 def payments(order, needed):
     """What each piece comes to for the buyer and the seller."""
     totals = [(0, 0)]
@@ -259,6 +269,8 @@ def check_orders(orders, condition, max_pieces, tries):
         check_outcomes(order, needed, audit)
         findings = check_findings(order, needed, audit, max_pieces)
         full_searches += check_coverage(order, needed, audit, findings, max_pieces, tries)
+        if "at_least_percent" in order.get("refund_shipping", condition):
+            check_threshold(order, needed, audit, findings)
         harms |= findings.keys()
         affected += bool(findings or harms_done(order, needed, list(map(exact, order["refund"]))))
     assert numbers(summary) == [affected, len(orders)], summary
