@@ -8,12 +8,20 @@ pub data Mismatch { order: Order, at: Size, due: Payment }
 // Fails with the first Mismatch of the first order that has one.
 pub fn check(orders: [Order]) {
   claim succeeds == every order in orders { all_agree(order.paid, order.refund.reversals()) }
+  claim if fails mismatch {
+    any at, order in orders {
+      check_order(order) fails own
+        and own == mismatch
+        and every earlier in orders[..at] { all_agree(earlier.paid, earlier.refund.reversals()) }
+    }
+  }
 
   for order in orders { check_order(order) }
 }
 
 fn check_order(order: Order) {
   spec pieces = order.refund.reversals()
+  claim never panics
   claim succeeds == all_agree(order.paid, pieces)
 
   // A refusal is for the first payment that differs, and has what that piece really comes to.

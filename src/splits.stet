@@ -54,6 +54,7 @@ pub type Splits {
       and @search.max_pieces >= 2
       and if @upcoming is none { @count == @search.tries } else { @count < @search.tries }
   }
+  // A sample has the cut once it has come to that turn.
   claim if @coverage is :sample and @cut is some(first) and 0 < first < @total {
     (if @count == cut_turn and @upcoming is some(pieces) { is_cut_at(pieces, first) })
       and if @count > cut_turn { is_cut_at(@given[cut_turn], first) }
