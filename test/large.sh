@@ -1,6 +1,6 @@
 #!/bin/sh
 # Runs the largest amount that can be read, the longest splits, and a refund in 100,000 pieces,
-# through both commands.
+# through both commands. Then it settles those pieces again, as paid.
 set -eu
 
 # Takes the goods and the pieces.
@@ -29,3 +29,19 @@ run_both --max-pieces 1000000 --tries 20
 write_order 1000 "$(yes 0.01 | head -n 100000 | paste -sd, -)"
 run_both --max-pieces 100000 --tries 100
 grep -qF 'seller loses 177.67 EUR' out
+
+# Lists every piece of the statement as paid, and then changes what the last one comes to.
+"$PROGRAM" settle in > unpaid
+{
+  sed 's/}]}$/, "paid": [/' in
+  awk '/^[0-9]/ { print "{\"to_buyer\": " $4 ", \"from_seller\": " $7 "}" }' unpaid | paste -sd, -
+  echo ']}]}'
+} > paid
+"$PROGRAM" settle paid > out
+cmp out unpaid
+
+code=0
+sed 's/full_refund/never/' paid | "$PROGRAM" settle > out 2> err || code=$?
+[ "$code" = 2 ]
+[ ! -s out ]
+grep -qF 'piece 100000 was paid as 1000.01 USD' err
