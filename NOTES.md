@@ -7,8 +7,8 @@
 ## Rules that must always hold
 1. Refunding in pieces gives exactly the same totals as refunding the same amount at once.
 2. No fee is returned beyond what was charged, and a fee that's never returned stays charged.
-3. Shipping is refunded only when the policy's condition has been met, and then once, in full, with the first piece that meets it.
-4. After a full refund, the seller has no stray gain or loss: they're out the kept fees, and hold only the shipping that the policy lets them keep.
+3. Shipping is refunded only when the order's condition has been met, and then once, in full, with the first piece that meets it.
+4. After a full refund, the seller has no stray gain or loss: they're out the kept fees, and hold only the shipping that the condition lets them keep.
 5. A buyer never gets back more than they paid, and no piece charges the buyer or pays the seller.
 6. Every split in a report adds up to the refund, and the old function really leaves the reported amount behind on it. A report only says that it tried all the splits if it did.
 7. Adding a piece at the end never changes the pieces that were already paid.
