@@ -1,8 +1,7 @@
 # Notes
 
 ## Open questions about the spec
-- **How is an order settled once the old function has paid some of it?** If a payment is off by a cent, listing it in `paid` makes `settle` refuse the input, and leaving it out loses the check. If it has a fraction of a yen, it's a bad order even for `audit`. The next piece could instead make up the difference.
-- **Should a payment be able to exceed the limit on amounts?** It's read like any other, so a piece that comes to more than about 922 trillion, with its shipping or once it's converted, can be settled but can't be listed in `paid`.
+- **How is a piece of more than about 922 trillion recorded?** The limit on amounts stays, so `reconcile` can list such a piece as due, but `paid` can't hold it, and a second run would list it again. A correction that large can be recorded as several.
 
 ## Rules that must always hold
 1. Refunding in pieces gives exactly the same totals as refunding the same amount at once.
@@ -16,6 +15,10 @@
 9. Each order is settled and audited under its own condition if it has one, and otherwise under the file's.
 10. `settle` never prints a statement that disagrees with a payment in `paid`, and never refuses an input for payments that all agree.
 11. With one currency on both sides, the buyer gets exactly what the seller and the marketplace pay.
+12. `reconcile` prints nothing unless each entry in `paid` is, in both amounts, either what its piece comes to or what the old function books for it, and it never refuses payments that all are.
+13. Whichever function paid which pieces, an order's rows bring the seller to exactly the total of one refund, and the buyer to that plus `overpaid`, apart from at most half a smallest unit that the old function booked.
+14. Once the rows are recorded, a second run has nothing to pay.
+15. An order's rows never add up to a charge on the buyer.
 
 ## Other rules
 - A refund is converted at the sale's rate, never at a later one.
@@ -23,11 +26,13 @@
 - Goods and shipping are converted and rounded separately.
 - Shipping is never refunded before some goods are, even under `at_least_percent` 0.
 - The seller bears the kept fees, so a full refund can leave them below zero.
-- One bad order refuses the whole input: a repeated id, an unknown field or currency, one currency on both sides at a rate other than 1, an amount with more places than its currency, a piece of zero, pieces that exceed the goods, or more entries in `paid` than pieces. An empty `refund` is allowed.
+- One bad order refuses the whole input: a repeated id, an unknown field or currency, one currency on both sides at a rate other than 1, an amount with more places than its currency (or in `paid`, than two if that's more), a piece of zero, pieces that exceed the goods, or more entries in `paid` than pieces. An empty `refund` is allowed.
 - An optional field can be left out, but can't be null.
-- An amount has to fit 64 bits as ten-thousandths, which is about 922 trillion, and a converted sale has to fit 64 bits as the seller's smallest unit. A rate can be up to about 9.2 million.
+- An amount, even a payment or a correction of either sign, has to fit 64 bits as ten-thousandths, which is about 922 trillion, and a converted sale has to fit 64 bits as the seller's smallest unit. A rate can be up to about 9.2 million.
 - "Shipping refunded early" is what the old function paid, in hundredths. "Shipping not refunded" is what was owed, and includes shipping that it rounds to nothing.
 - "Commission over-returned" counts only what exceeds the whole sale's commission. A smaller excess on a partial refund is only part of the seller's gain or loss, where the conversion's error can cancel it.
+- If a piece overflows the old function's cents, it books nothing for that piece or any later one. So `reconcile` accepts those only as what they come to, and still accepts what it booked for earlier ones.
+- In `reconcile`'s output, a line break is a line feed or a carriage return. Ids and names are printed as they were written, and sellers whose names differ in any way are totaled apart.
 
 The owner has decided these:
 - The old function is payouts/refund.go, as reconstructed from the spec, with its two faults and no others. It rounds every amount to hundredths, so it books fractions of a yen and drops a dinar's third place.
