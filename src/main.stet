@@ -52,7 +52,7 @@ fn run_settle(file: cli.File?) -> u8 {
   // An input that was read is never refused for payments that all agree.
   claim if fails :bad_input(_) {
     read_orders failed _ or any read_orders returned given {
-      any order in given { not payments.all_agree(order.paid, order.refund.reversals()) }
+      any order in given { not payments.all_agree(order, order.refund.reversals()) }
     }
   }
 

@@ -169,10 +169,23 @@ test "settle names the first piece that differs, of the first order that has one
 }
 
 test "a bad order is reported ahead of an earlier payment that differs" with scenarios {
-  orders = [thirds_entry([paid_with_shipping()]), yen_entry([("20.00", "2613.97")])]
+  orders = [thirds_entry([paid_with_shipping()]), yen_entry([("20.00", "2613.975")])]
   with_tool(() => {
     expect settle_under_full_refund(orders)
       == refusal("order B-2002: from_seller has more decimal places than JPY does")
+  })
+}
+
+test "settle refuses a fraction of a yen like any difference, and shows it in full" with scenarios {
+  yen = yen_entry([("20.00", "2613.97")])
+  with_tool(() => {
+    expect settle_under_full_refund([yen]) == refusal(
+      "order B-2002: piece 1 was paid as 20.00 USD and 2613.97 JPY, but comes to 20.00 USD and 2614 JPY"
+    )
+
+    expect settle_under_full_refund([thirds_entry([paid_with_shipping()]), yen]) == refusal(
+      "order A-1001: piece 1 was paid as 15.00 USD and 12.80 EUR, but comes to 10.00 USD and 8.23 EUR"
+    )
   })
 }
 

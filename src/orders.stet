@@ -15,8 +15,9 @@ pub data Order {
   paid: List<Payment> = [],  // for the refund's first pieces, in order
 } where paid.size <= refund.pieces.size
 
-// What one piece moves, in the buyer's currency and in the seller's.
-pub data Payment { to_buyer: Amount, from_seller: Amount }
+// What was paid for one piece, in the buyer's currency and in the seller's. These are in main
+// units, since the old function books fractions of a smallest one.
+pub data Payment { to_buyer: Written, from_seller: Written }
 
 pub data BadOrder { id: Text, problem: Problem }
 
@@ -48,12 +49,10 @@ data Entry {
   kept_fees: Written = 0,
   refund: List<Written>,
   refund_shipping: WrittenCondition?,
-  paid: List<WrittenPayment> = [],
+  paid: List<Payment> = [],
 }
 
 Entry is Json { null_is_none = false }
-
-data WrittenPayment { to_buyer: Written, from_seller: Written }
 
 // Fails with a json.Error or a BadOrder. One bad order refuses the whole input.
 pub fn parse(source: [u8]) -> List<Order> {
@@ -141,11 +140,7 @@ spec fn is_as_written(order: Order, entry: Entry) -> Bool {
     and every at, piece in order.refund.pieces {
       piece > 0 and buyer.is_worth(piece, entry.refund[at].units)
     }
-    and order.paid.size == entry.paid.size
-    and every at, payment in order.paid {
-      buyer.is_worth(payment.to_buyer, entry.paid[at].to_buyer.units)
-        and seller.is_worth(payment.from_seller, entry.paid[at].from_seller.units)
-    }
+    and order.paid == entry.paid
 }
 
 fn WrittenCondition.condition(self) -> ShippingCondition {
@@ -183,7 +178,7 @@ fn Entry.order(self, policy: Policy) -> Order {
   // An order is only refused for a fault that it has.
   claim never fails :repeated_id
   claim if fails :rate_is_not_one { @buyer_currency == @seller_currency and @rate != 1 }
-  claim if fails :too_many_places(_, _) { not @has_whole_amounts() }
+  claim if fails :too_many_places(_, _) { not @has_allowed_places() }
   claim if fails :empty_piece {
     any piece in @refund { piece == 0 }
   }
@@ -209,8 +204,8 @@ fn Entry.order(self, policy: Policy) -> Order {
   refund = Refund.of(sale, condition, pieces) else fail Problem.exceeds_goods
   if @paid.size > pieces.size { fail Problem.too_many_payments }
   paid = @paid.map(written => Payment {
-    to_buyer: amount_in(@buyer_currency, written.to_buyer, "to_buyer"),
-    from_seller: amount_in(@seller_currency, written.from_seller, "from_seller"),
+    to_buyer: paid_in(@buyer_currency, written.to_buyer, "to_buyer"),
+    from_seller: paid_in(@seller_currency, written.from_seller, "from_seller"),
   })
 
   // The goods, the shipping and the refund are each converted at the same scaled rate.
@@ -226,14 +221,20 @@ spec fn Entry.converts_to(self, ten_thousandths: Int, converted: Int) -> Bool {
   is_nearest(converted, exact, 10_000 * 1_000_000_000_000)
 }
 
-spec fn Entry.has_whole_amounts(self) -> Bool {
+spec fn Entry.has_allowed_places(self) -> Bool {
   @buyer_currency.is_whole(@goods)
     and @buyer_currency.is_whole(@shipping)
     and @seller_currency.is_whole(@kept_fees)
     and every piece in @refund { @buyer_currency.is_whole(piece) }
     and every payment in @paid {
-      @buyer_currency.is_whole(payment.to_buyer) and @seller_currency.is_whole(payment.from_seller)
+      is_payable(@buyer_currency, payment.to_buyer)
+        and is_payable(@seller_currency, payment.from_seller)
     }
+}
+
+// Whether `written` is a whole number of the smallest unit, or of hundredths.
+spec fn is_payable(currency: Currency, written: Written) -> Bool {
+  currency.is_whole(written) or written.units % 100 == 0
 }
 
 // Whether the sale's total fits an Int in both currencies, with a unit to spare for rounding.
@@ -246,6 +247,12 @@ spec fn Entry.has_room(self) -> Bool {
 
 fn amount_in(currency: Currency, written: Written, field: Str) -> Amount {
   currency.amount(written) else fail Problem.too_many_places(field, currency.code)
+}
+
+// The old function books two places in every currency, so a payment can always have that many.
+fn paid_in(currency: Currency, written: Written, field: Str) -> Written {
+  if written.units % 100 != 0 { _ = amount_in(currency, written, field) }
+  written
 }
 
 pub fn BadOrder.message(self) -> Text {

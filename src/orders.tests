@@ -53,7 +53,7 @@ const payment_json = `{"to_buyer": 2.001, "from_seller": 849}`
 test "payments are read in order, each amount in its own currency" {
   expect parse(valid)[0].paid == [] and payments_of("[]") == []
   expect payments_of("[{payment_json}, " + `{"to_buyer": 0, "from_seller": 2.0}]`)
-    == [Payment { to_buyer: 2001, from_seller: 849 }, Payment { to_buyer: 0, from_seller: 2 }]
+    == [Payment { to_buyer: 2.001, from_seller: 849 }, Payment { to_buyer: 0, from_seller: 2 }]
 }
 
 fn payments_with(from: Str, to: Str) -> List<Payment> {
@@ -73,13 +73,17 @@ test "a payment needs a piece, and both of its amounts" {
   expect payments_of("null") fails json.Error { path: "orders[0].paid", .. }
 }
 
-test "a payment's amounts are refused as any other is" {
+test "a payment can have two places in a currency with fewer" {
+  expect payments_with("849", "849.97") == [Payment { to_buyer: 2.001, from_seller: 849.97 }]
+}
+
+test "a payment's amounts are otherwise refused as any other is" {
   expect payments_with("2.001", "2.0001") fails BadOrder {
     problem: :too_many_places("to_buyer", "KWD"),
     ..,
   }
 
-  expect payments_with("849", "849.5") fails BadOrder {
+  expect payments_with("849", each("849.505", "849.0001")) fails BadOrder {
     problem: :too_many_places("from_seller", "JPY"),
     ..,
   }

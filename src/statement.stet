@@ -15,7 +15,7 @@ pub fn heading(order: Order) -> Text {
 
 pub fn text(order: Order) -> Text {
   // No statement contradicts what has been paid, or its later pieces could pay something twice.
-  proved require all_agree(order.paid, order.refund.reversals())
+  proved require all_agree(order, order.refund.reversals())
 
   (buyer, seller) = (order.buyer.code, order.seller.code)
   var rows: List<List<Text>> = [
