@@ -1,6 +1,6 @@
 // Currencies, and amounts as people write them.
 import messages
-import ./ratio { Amount, Ratio }
+import ./ratio { Ratio }
 
 // An amount in a currency's main unit. No currency has more than four decimal places.
 pub type Written = FourPlaces where 0 <= it, "can't be negative"
@@ -59,7 +59,7 @@ pub spec fn Currency.is_worth(self, amount: Int, ten_thousandths: Int) -> Bool {
 }
 
 // Whether `written` is a whole number of the smallest unit.
-pub spec fn Currency.is_whole(self, written: Written) -> Bool {
+pub spec fn Currency.is_whole(self, written: FourPlaces) -> Bool {
   written.units * @per_main_unit() % 10_000 == 0
 }
 
@@ -71,7 +71,7 @@ pub spec fn Currency.is_same_rate(self, other: Currency, rate: ExchangeRate, rat
 }
 
 // Returns none if `written` has more decimal places than the currency does.
-pub fn Currency.amount(self, written: Written) -> Amount? {
+pub fn Currency.amount(self, written: FourPlaces) -> Int? {
   claim never panics
   claim if result is some(amount) { @is_worth(amount, written.units) }
   claim (result is not none) == @is_whole(written)

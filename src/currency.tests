@@ -22,6 +22,8 @@ test "an amount has to be a whole number of the smallest unit" {
   expect currency_of("JPY").amount(1500.5) is none
   expect currency_of("USD").amount(1.234) is none
   expect currency_of("KWD").amount(1.234) == 1234
+  expect currency_of("USD").amount(-1.234) is none
+  expect currency_of("KWD").amount(-1.234) == -1234
 }
 
 test "a rate allows for both currencies' places" {

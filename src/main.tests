@@ -116,11 +116,14 @@ fn euro_entry(pieces: Str, more: [Text]) -> Text {
     + "}"
 }
 
-fn paid(payments: [(Str, Str)]) -> Text {
+fn paid(payments: [(Str, Str)]) -> Text { `"paid": ` + amounts_json(payments) }
+fn corrections(booked: [(Str, Str)]) -> Text { `"corrections": ` + amounts_json(booked) }
+
+fn amounts_json(payments: [(Str, Str)]) -> Text {
   entries =
     payments.map(((buyer, seller)) => { "\{\"to_buyer\": {buyer}, \"from_seller\": {seller}}" })
 
-  `"paid": [` + entries.join(", ") + "]"
+  "[" + entries.join(", ") + "]"
 }
 
 const own_any_refund = `"refund_shipping": "any_refund"`
@@ -240,6 +243,43 @@ test "audit follows an order's own condition, and doesn't compare its payments" 
   entry = euro_entry("0.04, 0.03", [own_any_refund, paid([("5.04", "4.61"), ("0.03", "0.03")])])
   with_tool(() => {
     expect run_command("audit", input: input_of("never", [entry]))
+      == CommandResult { exit_code: 1, stdout: expected }
+  })
+}
+
+const ada = `"seller": "Ada"`
+const sato = `"seller": "Sato, \"Ken\""`
+
+// The first order in currencies.json, with two pieces that the old function paid.
+fn old_yen_entry(more: [Text]) -> Text {
+  yen_entry([("20.00", "2613.97"), ("9.92", "1296.53")])
+    .replace("9.99, 30.00]", "9.92]" + more.map(field => ", {field}").join(""))
+}
+
+test "settle makes no use of a seller or of corrections" with scenarios {
+  entry = thirds_entry([ada, paid([("10.00", "8.23")]), corrections([("-1.00", "0.02")])])
+  with_tool(() => {
+    expect settle_under_full_refund([entry]) == CommandResult { stdout: thirds_statement }
+  })
+}
+
+test "nor does audit, which accepts a fraction of a yen" with scenarios {
+  expected = """
+    Order B-2002: 29.92 of 59.99 USD refunded, at 149.37 JPY per USD
+    New, on any split: buyer gets 29.92 USD, seller pays 3910 JPY
+    Old, at once:      seller loses 0.51 JPY
+    Old, as given:     seller loses 0.5 JPY
+    Old, on 1 split (all that --max-pieces allows):
+                    splits     worst  pieces
+      seller loses       1  0.51 JPY  29.92
+
+    The old function went wrong on 1 of 1 order.
+
+    """
+
+  entry = old_yen_entry([sato, corrections([("0.00", "-1")])])
+  with_tool(() => {
+    expect run_command("audit --max-pieces 1", input: input_of("full_refund", [entry]))
       == CommandResult { exit_code: 1, stdout: expected }
   })
 }

@@ -8,16 +8,21 @@ import ./sale { Sale, Terms, is_converted }
 
 pub data Order {
   id: Text,
+  seller_name: Text = "",
   buyer: Currency,
   seller: Currency,
   rate: ExchangeRate,
   refund: Refund,
-  paid: List<Payment> = [],  // for the refund's first pieces, in order
+  paid: List<Payment> = [],            // for the refund's first pieces, in order
+  corrections: List<Correction> = [],  // those already booked
 } where paid.size <= refund.pieces.size
 
 // What was paid for one piece, in the buyer's currency and in the seller's. These are in main
 // units, since the old function books fractions of a smallest one.
 pub data Payment { to_buyer: Written, from_seller: Written }
+
+// In each currency's smallest unit. A negative amount goes the other way.
+pub data Correction { to_buyer: Int, from_seller: Int }
 
 pub data BadOrder { id: Text, problem: Problem }
 
@@ -40,6 +45,7 @@ type Percent = FourPlaces where 0 <= it <= 100, "must be from 0 to 100"
 
 data Entry {
   id: Text,
+  seller: Text = "",
   buyer_currency: Currency,
   seller_currency: Currency,
   rate: ExchangeRate,
@@ -50,9 +56,12 @@ data Entry {
   refund: List<Written>,
   refund_shipping: WrittenCondition?,
   paid: List<Payment> = [],
+  corrections: List<WrittenCorrection> = [],
 }
 
 Entry is Json { null_is_none = false }
+
+data WrittenCorrection { to_buyer: FourPlaces, from_seller: FourPlaces }
 
 // Fails with a json.Error or a BadOrder. One bad order refuses the whole input.
 pub fn parse(source: [u8]) -> List<Order> {
@@ -128,6 +137,7 @@ spec fn is_as_written(order: Order, entry: Entry) -> Bool {
   (buyer, seller) = (entry.buyer_currency, entry.seller_currency)
   terms = order.refund.sale.terms
   order.id == entry.id
+    and order.seller_name == entry.seller
     and order.buyer == buyer
     and order.seller == seller
     and order.rate == entry.rate
@@ -141,6 +151,11 @@ spec fn is_as_written(order: Order, entry: Entry) -> Bool {
       piece > 0 and buyer.is_worth(piece, entry.refund[at].units)
     }
     and order.paid == entry.paid
+    and order.corrections.size == entry.corrections.size
+    and every at, correction in order.corrections {
+      buyer.is_worth(correction.to_buyer, entry.corrections[at].to_buyer.units)
+        and seller.is_worth(correction.from_seller, entry.corrections[at].from_seller.units)
+    }
 }
 
 fn WrittenCondition.condition(self) -> ShippingCondition {
@@ -197,7 +212,7 @@ fn Entry.order(self, policy: Policy) -> Order {
   }
 
   sale = Sale.of(terms) else fail Problem.too_large
-  pieces = @refund.map(piece => amount_in(@buyer_currency, piece, "refund"))
+  pieces = @refund.map(piece => Amount(amount_in(@buyer_currency, piece, "refund")))
   if pieces.has(0) { fail Problem.empty_piece }
   proof sums_have_same_worth(@buyer_currency, pieces, @refund)
   condition = (@refund_shipping else policy.refund_shipping).condition()
@@ -208,11 +223,25 @@ fn Entry.order(self, policy: Policy) -> Order {
     from_seller: paid_in(@seller_currency, written.from_seller, "from_seller"),
   })
 
+  corrections = @corrections.map(written => Correction {
+    to_buyer: amount_in(@buyer_currency, written.to_buyer, "a correction's to_buyer"),
+    from_seller: amount_in(@seller_currency, written.from_seller, "a correction's from_seller"),
+  })
+
   // The goods, the shipping and the refund are each converted at the same scaled rate.
   proof converts_as_written(self, terms.rate, terms.goods, @goods.units, sale.seller_goods)
   proof converts_as_written(self, terms.rate, terms.shipping, @shipping.units, sale.seller_shipping)
   proof converts_as_written(self, terms.rate, refund.total, refunded, refund.at_once().seller_goods)
-  Order { id: @id, buyer: @buyer_currency, seller: @seller_currency, rate: @rate, refund, paid }
+  Order {
+    id: @id,
+    seller_name: @seller,
+    buyer: @buyer_currency,
+    seller: @seller_currency,
+    rate: @rate,
+    refund,
+    paid,
+    corrections,
+  }
 }
 
 // Whether these ten-thousandths of the buyer's currency come to `converted` at the written rate.
@@ -230,6 +259,10 @@ spec fn Entry.has_allowed_places(self) -> Bool {
       is_payable(@buyer_currency, payment.to_buyer)
         and is_payable(@seller_currency, payment.from_seller)
     }
+    and every correction in @corrections {
+      @buyer_currency.is_whole(correction.to_buyer)
+        and @seller_currency.is_whole(correction.from_seller)
+    }
 }
 
 // Whether `written` is a whole number of the smallest unit, or of hundredths.
@@ -245,7 +278,7 @@ spec fn Entry.has_room(self) -> Bool {
       <= (Int.max_value() - 1) * 10_000 * 1_000_000_000_000
 }
 
-fn amount_in(currency: Currency, written: Written, field: Str) -> Amount {
+fn amount_in(currency: Currency, written: FourPlaces, field: Str) -> Int {
   currency.amount(written) else fail Problem.too_many_places(field, currency.code)
 }
 

@@ -94,6 +94,56 @@ test "a payment's amounts are otherwise refused as any other is" {
   }
 }
 
+fn seller_of(written: Str) -> Text {
+  parse_with(entry_json, entry_with(`"seller": ` + written))[0].seller_name
+}
+
+test "a seller is a name, which is empty if it's left out" {
+  expect parse(valid)[0].seller_name == "" and seller_of(`" Ada, \"A\""`) == ` Ada, "A"`
+  expect seller_of(each("null", "7")) fails json.Error { path: "orders[0].seller", .. }
+}
+
+fn corrections_of(written: Str) -> List<Correction> {
+  parse_with(entry_json, entry_with(`"corrections": ` + written))[0].corrections
+}
+
+fn corrections_with(from: Str, to: Str) -> List<Correction> {
+  corrections_of("[{payment_json.replace(from, to)}]")
+}
+
+test "corrections can be negative, and can outnumber the pieces" {
+  expect parse(valid)[0].corrections == []
+  negative = payment_json.replace(": ", ": -")
+  expect corrections_of("[{negative}, {payment_json}, {negative}]")
+      .map(correction => (correction.to_buyer, correction.from_seller))
+    == [(-2001, -849), (2001, 849), (-2001, -849)]
+}
+
+test "a correction needs both of its amounts, in its currency's places" {
+  expect corrections_with("2.001", each("2.0001", "-2.0001")) fails BadOrder {
+    problem: :too_many_places("a correction's to_buyer", "KWD"),
+    ..,
+  }
+
+  expect corrections_with("849", each("849.5", "-0.01")) fails BadOrder {
+    problem: :too_many_places("a correction's from_seller", "JPY"),
+    ..,
+  }
+
+  expect corrections_with(`"to_buyer": 2.001, `, "") fails json.Error { .. }
+  expect corrections_of("null") fails json.Error { path: "orders[0].corrections", .. }
+}
+
+test "a correction of either sign has the limit that any amount has" {
+  sign = each(1, -1)
+  expect corrections_with("849", "{sign * 922_337_203_685_477}")[0].from_seller
+    == sign * 922_337_203_685_477
+  expect corrections_with("849", "{sign * 922_337_203_685_478}") fails json.Error {
+    path: "orders[0].corrections[0].from_seller",
+    ..,
+  }
+}
+
 test "an order that can't be right is refused" {
   expect parse_with("[2,", "[12.341,") fails BadOrder { id: "A", problem: :exceeds_goods }
   expect parse_with("[2,", "[0,") fails BadOrder { id: "A", problem: :empty_piece }
