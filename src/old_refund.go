@@ -16,6 +16,13 @@ func Replay(order Order, splits [][]Int) ([][]Booking, error) {
 	return results, nil
 }
 
+// Book refunds the pieces in turn, on a fresh order, and stops short of any piece that overflows.
+func Book(order Order, pieces []Int) []Booking {
+	bookings, _ := replaySplit(order, pieces)
+	return bookings
+}
+
+// With an error, replaySplit still returns what was booked before it.
 func replaySplit(order Order, pieces []Int) ([]Booking, error) {
 	old := payouts.Order{
 		Goods:      payouts.ToCents(int64(order.Goods)),
@@ -33,7 +40,7 @@ func replaySplit(order Order, pieces []Int) ([]Booking, error) {
 		goods := payouts.ToCents(int64(piece))
 		booking, err := old.Refund(goods)
 		if err != nil {
-			return nil, err
+			return bookings[:index], err
 		}
 		bookings[index] = Booking{
 			ToBuyer:    Int(booking.ToBuyer),

@@ -19,4 +19,7 @@ pub data Booking { to_buyer: Cents, from_seller: Cents, commission: Cents, shipp
 pub port OldRefund {
   // Refunds each split's pieces in turn, on a fresh order. Fails if an amount overflows.
   replay(order: Order, splits: [List<Int>]) readonly -> List<List<Booking>> fails glue.LibraryError
+
+  // Refunds the pieces in turn, on a fresh order, and stops short of any piece that overflows.
+  book(order: Order, pieces: [Int]) readonly -> List<Booking>
 }

@@ -50,3 +50,9 @@ test "an overflow is an error" {
   huge = Order { ..order, goods: Int.max_value(), rate_trillionths: each(150, 900) * 10.pow(12) }
   expect debits(huge, [Int.max_value()]) fails glue.LibraryError { .. }
 }
+
+test "booking stops short of a piece that overflows, and keeps the earlier ones" {
+  huge = Order { ..order, goods: Int.max_value(), rate_trillionths: 150 * 10.pow(12) }
+  expect OldRefund.book(huge, [100, 200]) == replay(huge, [100, 200])
+  expect OldRefund.book(huge, [100, 9 * 10.pow(18), 200]) == replay(huge, [100])
+}

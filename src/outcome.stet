@@ -113,6 +113,23 @@ pub fn Outcome.of_each(order: Order, splits: [List<Amount>]) -> List<Outcome> {
   List.filled_by(splits.size, at => judge(order, splits[at], bookings[at]))
 }
 
+// What the old function books for the pieces that have been paid, as far as it can count.
+pub fn old_bookings(order: Order) -> List<Booking> {
+  claim were_booked(order, result)
+
+  paid_pieces = order.refund.pieces[..order.paid.size]
+  OldRefund.book(old_order(order), paid_pieces.map(piece => as_written(order, piece)))
+}
+
+// Whether the old function has been run on this order's paid pieces, and booked these.
+pub spec fn were_booked(order: Order, bookings: [Booking]) -> Bool {
+  any OldRefund.book(sold, split) returned booked {
+    booked == bookings
+      and is_same_order(sold, order)
+      and is_same_split(split, order, order.refund.pieces[..order.paid.size])
+  }
+}
+
 fn judge(order: Order, pieces: [Amount], bookings: [Booking]) -> Outcome {
   require pieces.sum() == order.refund.total and bookings.size == pieces.size
   claim result.is_left_by(order, pieces, bookings)

@@ -1,6 +1,6 @@
 // Values that several modules' tests use.
-import ./currency { Currency }
-import ./orders { Order }
+import ./currency { Currency, Written }
+import ./orders { Order, Payment }
 import ./ratio { Ratio }
 import ./sale { Sale, Terms }
 
@@ -19,3 +19,9 @@ const currencies_json: [u8] = embed "../samples/currencies.json"
 pub fn euro_order() -> Order { orders.parse(thirds_json)[0] }
 pub fn yen_order() -> Order { orders.parse(currencies_json)[0] }
 pub fn dinar_order() -> Order { orders.parse(currencies_json)[1] }
+
+// The order, with these amounts paid to the buyer and taken from the seller for its first pieces.
+pub fn paying(order: Order, amounts: [(Written, Written)]) -> Order {
+  paid = amounts.map(((to_buyer, from_seller)) => Payment { to_buyer, from_seller })
+  Order { ..order, paid }
+}
