@@ -1,6 +1,6 @@
 // Currencies, and amounts as people write them.
 import messages
-import ./ratio { Ratio }
+import ./ratio { Ratio, is_nearest }
 
 // An amount in a currency's main unit. No currency has more than four decimal places.
 pub type Written = FourPlaces where 0 <= it, "can't be negative"
@@ -85,6 +85,14 @@ pub fn Currency.ten_thousandths(self, amount: Int) -> i128 {
   claim @is_worth(amount, result)
 
   i128(amount) * @unit()
+}
+
+// The nearest number of smallest units, with halves going up.
+pub fn Currency.nearest(self, ten_thousandths: i128) -> i128 {
+  require ten_thousandths >= 0
+  claim is_nearest(result, ten_thousandths * @per_main_unit(), 10_000)
+
+  ten_thousandths.div_round(@unit(), :half_up) else never
 }
 
 // The same rate, between the two currencies' smallest units.

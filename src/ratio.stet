@@ -1,4 +1,4 @@
-// Exact rates and shares. This is the only place where the new refund code rounds.
+// Exact rates and shares. This is the only place where a piece's amounts are rounded.
 
 // A count of a currency's smallest unit, such as cents, yen or fils.
 pub type Amount = Int where 0 <= it

@@ -1,0 +1,119 @@
+import ./currency { FourPlaces }
+import ./orders { Correction, Payment }
+import ./outcome
+import ./payments
+import ./policy { ShippingCondition }
+import ./ratio { Amount, Millionths }
+import ./refund { Refund }
+import ./sale { Sale, Terms }
+import ./samples { currency_of, dinar_order, euro_order, paying, yen_order }
+
+fn piece(number: Int, to_buyer: i128, from_seller: i128) -> Row {
+  Row { entry: :piece(number), to_buyer, from_seller, overpaid: 0 }
+}
+
+fn correction(to_buyer: i128, from_seller: i128, overpaid: i128 = 0) -> Row {
+  Row { entry: :correction, to_buyer, from_seller, overpaid }
+}
+
+fn correcting(order: Order, amounts: [(Int, Int)]) -> Order {
+  corrections = amounts.map(((to_buyer, from_seller)) => Correction { to_buyer, from_seller })
+  Order { ..order, corrections }
+}
+
+test "unpaid pieces are due, and right payments need no correction" {
+  expect rows(paying(euro_order(), [(10, 8.23)])) == [piece(2, 1000, 821), piece(3, 1500, 1280)]
+  expect rows(paying(euro_order(), [(10, 8.23), (10, 8.21), (15, 12.80)])) == []
+}
+
+test "a correction makes up for the old function, on each side" {
+  expect rows(paying(dinar_order(), [(4.11, 12.32), (4.11, 12.32)]))
+    == [piece(3, 5617, 1722), correction(8, 2)]
+}
+
+test "the total that was paid is rounded once, with halves going up" {
+  // The pieces come to 2614 and 1306.
+  expect rows(paying(yen_order(), [(20, 2613.25), (9.99, 1306.25)])) == []
+  expect rows(paying(yen_order(), [(20, 2613.25), (9.99, 1306.24)])) == [correction(0, 1)]
+  expect rows(paying(yen_order(), [(20, 2614.25), (9.99, 1306.25)])) == [correction(0, -1)]
+}
+
+test "a correction takes from the buyer no more than the due pieces give them" {
+  order = paying(euro_order(), [(10, 8.23), (10, 8.21)])
+  expect rows(correcting(order, [(1500, 0)]))[1] == correction(-1500, 0)
+  expect rows(correcting(order, [(1501, 9999)]))[1] == correction(-1500, -9999, 1)
+}
+
+test "corrections can add up to more than an Int holds" {
+  order = paying(euro_order(), [(10, 8.23), (10, 8.21), (15, 12.80)])
+  (least, most) = (Int.min_value(), Int.max_value())
+  expect rows(correcting(order, [(most, least), (most, least)]))
+    == [correction(0, i128(least) * -2, i128(most) * 2)]
+}
+
+fn written(ten_thousandths: i128) -> FourPlaces { FourPlaces.units(Int(ten_thousandths)) }
+
+// What the team does once it has paid these rows.
+fn Order.record(edit self, paid_rows: [Row]) {
+  for row in paid_rows {
+    (to_buyer, from_seller) = (Int(row.to_buyer), Int(row.from_seller))
+    match row.entry {
+      :piece(_) => @paid = @paid + [
+        Payment {
+          to_buyer: written(@buyer.ten_thousandths(to_buyer)),
+          from_seller: written(@seller.ten_thousandths(from_seller)),
+        },
+      ]
+      :correction => @corrections.push(Correction { to_buyer, from_seller })
+    }
+  }
+}
+
+// Each step adds a piece, and says whether the old function pays it or the order is reconciled.
+test "rounds of paying and recording end at the totals of one refund" (
+  steps: List<(u8, Bool)>,
+  shipping: u8,
+  commission: Millionths,
+  condition: ShippingCondition,
+) {
+  (buyer, seller) = (currency_of(each("KWD", "JPY")), currency_of(each("USD", "KRW")))
+  pieces = steps.map(step => Amount(Int(step.0) + 1))
+  rate = buyer.rate_to(seller, 3.2573)
+  terms = Terms { goods: pieces.sum(), shipping, kept_fees: 0, rate, commission }
+  sale = Sale.of(terms) else panic("it fits")
+  refund = Refund.of(sale, condition, []) else panic("it's empty")
+  var order = Order { id: "A", buyer, seller, rate: 3.2573, refund }
+  for at, (_, is_old) in steps {
+    grown = Refund.of(sale, condition, pieces[..at + 1]) else panic("it's within the goods")
+    order = Order { ..order, refund: grown }
+    if is_old {
+      listed = Order { ..order, paid: order.paid + [Payment { to_buyer: 0, from_seller: 0 }] }
+      booking = outcome.old_bookings(listed)[at]
+      payment = Payment {
+        to_buyer: written(i128(booking.to_buyer) * 100),
+        from_seller: written(i128(booking.from_seller) * 100),
+      }
+
+      order = Order { ..order, paid: order.paid + [payment] }
+    } else {
+      expect rows(order).sum(row => row.to_buyer) >= 0
+      order.record(rows(order))
+    }
+
+    payments.check_allowing_old([order])
+  }
+
+  order.record(rows(order))
+  last_rows = rows(order)
+  expect last_rows.all(row => row.to_buyer == 0 and row.from_seller == 0)
+
+  owed = order.refund.at_once()
+  overpaid = Int(last_rows.sum(row => row.overpaid))
+  given = order.paid.sum(payment => payment.to_buyer.units)
+    + buyer.ten_thousandths(order.corrections.sum(booked => booked.to_buyer))
+  taken = order.paid.sum(payment => payment.from_seller.units)
+    + seller.ten_thousandths(order.corrections.sum(booked => booked.from_seller))
+  expect given == buyer.ten_thousandths(owed.to_buyer() + overpaid)
+  stray = taken - seller.ten_thousandths(owed.from_seller())
+  expect stray.abs() <= if seller.places == 0 { 5000 } else { 0 }
+}
