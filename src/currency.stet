@@ -103,9 +103,7 @@ pub fn Currency.rate_to(self, other: Currency, rate: ExchangeRate) -> Ratio {
   Ratio { numerator: rate.units, denominator: 10.pow(12 + @places - other.places) }
 }
 
-pub fn Currency.format(self, amount: Int) -> Text {
-  @format_ten_thousandths(@ten_thousandths(amount))
-}
+pub fn Currency.format(self, amount: i128) -> Text { @format_ten_thousandths(amount * @unit()) }
 
 // Prints the currency's decimal places, and more only if that's needed to lose nothing.
 pub fn Currency.format_ten_thousandths(self, count: i128) -> Text {

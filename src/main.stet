@@ -1,5 +1,6 @@
 // refunds settle [FILE]
 // refunds audit [FILE] [--max-pieces N] [--tries N] [--seed N]
+// refunds reconcile [FILE]
 //
 // Reads orders from the named file, or from standard input if there's none.
 import cli
@@ -11,6 +12,7 @@ import ./old_refund { OldRefund }
 import ./orders { Order }
 import ./payments
 import ./report
+import ./sheet
 import ./splits { Count, PieceCount, Search }
 import ./statement
 
@@ -18,6 +20,7 @@ import ./statement
 type Command =
   | settle(file: cli.File?)               // print what each piece of each refund reverses
   | audit(file: cli.File?, AuditOptions)  // find splits that the old Go function gets wrong
+  | reconcile(file: cli.File?)            // print what to pay today, with corrections, as CSV
 
 data AuditOptions {
   max_pieces: PieceCount = 6,  // split each refund into at most N pieces
@@ -79,10 +82,24 @@ fn run_audit(file: cli.File?, options: AuditOptions) -> u8 {
   if affected > 0 { 1 } else { 0 }
 }
 
+fn run_reconcile(file: cli.File?) -> u8 {
+  // Nothing is listed for an order that may have been edited since it was paid.
+  claim before sheet.of_rows(listed) { payments.check_allowing_old(listed) returned _ }
+
+  all_orders = read_orders(file)
+  payments.check_allowing_old(all_orders) catch mismatch {
+    fail Failure.bad_input(mismatch.message())
+  }
+
+  print(sheet.of_rows(all_orders))
+  0
+}
+
 fn run(command: Command) -> u8 {
   match command {
     :settle(file) => run_settle(file)
     :audit(file, options) => run_audit(file, options)
+    :reconcile(file) => run_reconcile(file)
   }
 }
 

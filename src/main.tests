@@ -284,21 +284,23 @@ test "nor does audit, which accepts a fraction of a yen" with scenarios {
   })
 }
 
-test "both commands refuse more payments than pieces" with scenarios {
+test "each command refuses more payments than pieces" with scenarios {
   entry = euro_entry("10.00", [paid([("10.00", "8.23"), ("10.00", "8.21")])])
   with_tool(() => {
-    expect run_command(each("settle", "audit"), input: input_of("full_refund", [entry]))
-      == refusal("order A-1001: paid has more entries than the refund has pieces")
+    expect run_command(each("settle", "audit", "reconcile"), input: input_of("full_refund", [
+      entry,
+    ])) == refusal("order A-1001: paid has more entries than the refund has pieces")
   })
 }
 
 fn in_dollars(entry: Str, rate: Str) -> Text { entry.replace("EUR", "USD").replace("0.9137", rate) }
 
-test "both commands refuse one currency at a rate other than 1" with scenarios {
+test "each command refuses one currency at a rate other than 1" with scenarios {
   entry = in_dollars(thirds_entry([]), each("0.9137", "1.000000000001", "2"))
   with_tool(() => {
-    expect run_command(each("settle", "audit"), input: input_of("full_refund", [entry]))
-      == refusal("order A-1001: the rate must be 1 when both currencies are the same")
+    expect run_command(each("settle", "audit", "reconcile"), input: input_of("full_refund", [
+      entry,
+    ])) == refusal("order A-1001: the rate must be 1 when both currencies are the same")
   })
 }
 
@@ -325,6 +327,129 @@ test "one currency is settled at 1, however that's written" with scenarios {
   with_tool(() => {
     expect run_command("settle", input: input_of("never", [entry]))
       == CommandResult { stdout: expected }
+  })
+}
+
+fn with_id(entry: Str, id: Str) -> Text { entry.replace("A-1001", id) }
+
+// What the old function paid for the sample's first two thirds, and any later payments.
+fn old_thirds(later: [(Str, Str)] = []) -> Text {
+  paid([("10.00", "8.23"), ("10.00", "8.23")] + later)
+}
+
+// The second order in currencies.json, with two pieces that the old function paid.
+fn old_dinar_entry(later: [(Str, Str)], more: [Text]) -> Text {
+  `{"id": "C-3003", "buyer_currency": "KWD", "seller_currency": "USD", "rate": 3.2573, `
+    + `"goods": 12.345, "shipping": 1.500, "commission_percent": 8, "kept_fees": 0.30, `
+    + `"refund": [4.114, 4.114, 4.117], `
+    + paid([("4.110", "12.32"), ("4.110", "12.32")] + later)
+    + more.map(field => ", {field}").join("")
+    + "}"
+}
+
+// An order whose first piece is just short of half, and which the old function paid with shipping.
+fn early_shipping_entry(id: Str, pieces: Str, later: [(Str, Str)], more: [Text]) -> Text {
+  "\{\"id\": \"{id}\", \"refund\": [{pieces}], "
+    + `"seller": "Noor", "buyer_currency": "KWD", "seller_currency": "USD", "rate": 3.2573, `
+    + `"goods": 1200.000, "shipping": 5.000, "commission_percent": 10, `
+    + paid([("605.000", "1775.23")] + later)
+    + more.map(field => ", {field}").join("")
+    + "}"
+}
+
+fn reconcile_under_full_refund(orders: [Text]) -> CommandResult {
+  run_command("reconcile", input: input_of("full_refund", orders))
+}
+
+fn sheet_of(rows: [Text]) -> CommandResult {
+  header = "order,seller,entry,to_buyer,buyer_currency,from_seller,seller_currency,overpaid\n"
+  CommandResult { stdout: header + rows.map(row => "{row}\n").join("") }
+}
+
+test "reconcile lists each order's due pieces, and then its correction" with scenarios {
+  orders = [
+    thirds_entry([ada, old_thirds()]),
+    with_id(euro_entry("10.00, 10.00", [ada]), "A-1002"),
+    with_id(euro_entry("", [ada]), "A-1003"),
+  ]
+
+  with_tool(() => {
+    expect reconcile_under_full_refund(orders) == sheet_of([
+      "A-1001,Ada,3,15.00,USD,12.80,EUR,0.00",
+      "A-1001,Ada,correction,0.00,USD,-0.02,EUR,0.00",
+      "A-1002,Ada,1,10.00,USD,8.23,EUR,0.00",
+      "A-1002,Ada,2,10.00,USD,8.21,EUR,0.00",
+    ])
+  })
+}
+
+test "reconcile corrects yen and dinars, and quotes a name that needs it" with scenarios {
+  with_tool(() => {
+    expect reconcile_under_full_refund([old_yen_entry([sato]), old_dinar_entry([], [])])
+      == sheet_of([
+        `B-2002,"Sato, ""Ken""",correction,0.00,USD,-1,JPY,0.00`,
+        "C-3003,,3,5.617,KWD,17.22,USD,0.000",
+        "C-3003,,correction,0.008,KWD,0.02,USD,0.000",
+      ])
+  })
+}
+
+test "what a buyer was overpaid waits for later pieces" with scenarios {
+  booked = corrections([("-0.002", "-16.30")])
+  orders = [
+    early_shipping_entry("K-1", "599.996", [], []),
+    early_shipping_entry("K-2", "599.996, 0.002", [], []),
+    early_shipping_entry("K-3", "599.996, 0.002, 100.000", [("0.002", "0.00")], [booked]),
+  ]
+
+  input = input_of("half", orders).replace(`"half"`, `{"at_least_percent": 50}`)
+  with_tool(() => {
+    expect run_command("reconcile", input: input) == sheet_of([
+      "K-1,Noor,correction,0.000,KWD,-16.30,USD,5.004",
+      "K-2,Noor,2,0.002,KWD,0.00,USD,0.000",
+      "K-2,Noor,correction,-0.002,KWD,-16.30,USD,5.002",
+      "K-3,Noor,3,105.000,KWD,309.45,USD,0.000",
+      "K-3,Noor,correction,-5.002,KWD,0.00,USD,0.000",
+    ])
+  })
+}
+
+test "once the rows are recorded, reconcile prints only its header" with scenarios {
+  orders = [
+    thirds_entry([ada, old_thirds([("15.00", "12.80")]), corrections([("0.00", "-0.02")])]),
+    old_yen_entry([sato, corrections([("0.00", "-1")])]),
+    old_dinar_entry([("5.617", "17.22")], [corrections([("0.008", "0.02")])]),
+    early_shipping_entry(
+      "K-3",
+      "599.996, 0.002, 100.000",
+      [("0.002", "0.00"), ("105.000", "309.45")],
+      [
+        corrections([("-0.002", "-16.30"), ("-5.002", "0.00")]),
+        `"refund_shipping": {"at_least_percent": 50}`,
+      ],
+    ),
+  ]
+
+  with_tool(() => {
+    expect reconcile_under_full_refund(orders) == sheet_of([])
+    expect reconcile_under_full_refund([]) == sheet_of([])
+  })
+}
+
+test "reconcile refuses the first payment that neither function makes" with scenarios {
+  edited = thirds_entry([ada, paid([("10.00", "8.23"), ("10.00", "8.22")])])
+  with_tool(() => {
+    expect reconcile_under_full_refund([old_yen_entry([sato]), edited]) == refusal(
+      "order A-1001: piece 2 was paid as 10.00 USD and 8.22 EUR, but comes to 10.00 USD and 8.21 EUR"
+    )
+  })
+}
+
+test "reconcile reports a bad order ahead of that" with scenarios {
+  orders = [thirds_entry([paid_with_shipping()]), old_yen_entry([corrections([("0", "-0.5")])])]
+  with_tool(() => {
+    expect reconcile_under_full_refund(orders)
+      == refusal("order B-2002: a correction's from_seller has more decimal places than JPY does")
   })
 }
 

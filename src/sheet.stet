@@ -1,0 +1,35 @@
+// What `reconcile` prints: CSV for the payouts team.
+import ./orders { Order }
+import ./reconcile { Row }
+
+pub fn of_rows(orders: [Order]) -> Text {
+  var sheet = "order,seller,entry,to_buyer,buyer_currency,from_seller,seller_currency,overpaid\n"
+  for order in orders {
+    for row in reconcile.rows(order) { sheet.add(row_line(order, row)) }
+  }
+
+  sheet
+}
+
+fn row_line(order: Order, row: Row) -> Text {
+  entry: Text = match row.entry {
+    :piece(number) => "{number}"
+    :correction => "correction"
+  }
+
+  to_buyer = "{order.buyer.format(row.to_buyer)},{order.buyer}"
+  from_seller = "{order.seller.format(row.from_seller)},{order.seller}"
+  overpaid = order.buyer.format(row.overpaid)
+  "{field(order.id)},{field(order.seller_name)},{entry},{to_buyer},{from_seller},{overpaid}\n"
+}
+
+const needs_quotes = ascii_set(",\"\r\n")
+
+// The csv library would also quote a field that starts with a byte-order mark.
+fn field(text: Str) -> Text {
+  if text.find_in(needs_quotes) is none { text } else { `"` + text.replace(`"`, `""`) + `"` }
+}
+
+expect field("") == "" and field(" a'b;\t=é ") == " a'b;\t=é " and field("\u{feff}a") == "\u{feff}a"
+expect field(`a, "b"`) == `"a, ""b"""` and field("a,") == `"a,"` and field(`"`) == `""""`
+expect field("a\nb") == "\"a\nb\"" and field("a\r") == "\"a\r\""
