@@ -1,6 +1,6 @@
 // refunds settle [FILE]
 // refunds audit [FILE] [--max-pieces N] [--tries N] [--seed N]
-// refunds reconcile [FILE]
+// refunds reconcile [FILE] [--totals]
 //
 // Reads orders from the named file, or from standard input if there's none.
 import cli
@@ -20,12 +20,17 @@ import ./statement
 type Command =
   | settle(file: cli.File?)               // print what each piece of each refund reverses
   | audit(file: cli.File?, AuditOptions)  // find splits that the old Go function gets wrong
-  | reconcile(file: cli.File?)            // print what to pay today, with corrections, as CSV
+  // print what to pay today, with corrections, as CSV
+  | reconcile(file: cli.File?, ReconcileOptions)
 
 data AuditOptions {
   max_pieces: PieceCount = 6,  // split each refund into at most N pieces
   tries: Count = 10_000,       // try at most N splits of each refund
   seed: Int = 1,               // choose another sample of splits
+}
+
+data ReconcileOptions {
+  totals: Bool,  // add up the rows for each seller and currency
 }
 
 Command is cli.Cli
@@ -82,16 +87,17 @@ fn run_audit(file: cli.File?, options: AuditOptions) -> u8 {
   if affected > 0 { 1 } else { 0 }
 }
 
-fn run_reconcile(file: cli.File?) -> u8 {
+fn run_reconcile(file: cli.File?, options: ReconcileOptions) -> u8 {
   // Nothing is listed for an order that may have been edited since it was paid.
   claim before sheet.of_rows(listed) { payments.check_allowing_old(listed) returned _ }
+  claim before sheet.of_totals(listed) { payments.check_allowing_old(listed) returned _ }
 
   all_orders = read_orders(file)
   payments.check_allowing_old(all_orders) catch mismatch {
     fail Failure.bad_input(mismatch.message())
   }
 
-  print(sheet.of_rows(all_orders))
+  print(if options.totals { sheet.of_totals(all_orders) } else { sheet.of_rows(all_orders) })
   0
 }
 
@@ -99,7 +105,7 @@ fn run(command: Command) -> u8 {
   match command {
     :settle(file) => run_settle(file)
     :audit(file, options) => run_audit(file, options)
-    :reconcile(file) => run_reconcile(file)
+    :reconcile(file, options) => run_reconcile(file, options)
   }
 }
 

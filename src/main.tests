@@ -439,7 +439,8 @@ test "once the rows are recorded, reconcile prints only its header" with scenari
 test "reconcile refuses the first payment that neither function makes" with scenarios {
   edited = thirds_entry([ada, paid([("10.00", "8.23"), ("10.00", "8.22")])])
   with_tool(() => {
-    expect reconcile_under_full_refund([old_yen_entry([sato]), edited]) == refusal(
+    input = input_of("full_refund", [old_yen_entry([sato]), edited])
+    expect run_command(each("reconcile", "reconcile --totals"), input: input) == refusal(
       "order A-1001: piece 2 was paid as 10.00 USD and 8.22 EUR, but comes to 10.00 USD and 8.21 EUR"
     )
   })
@@ -450,6 +451,45 @@ test "reconcile reports a bad order ahead of that" with scenarios {
   with_tool(() => {
     expect reconcile_under_full_refund(orders)
       == refusal("order B-2002: a correction's from_seller has more decimal places than JPY does")
+  })
+}
+
+const totals_header = "seller,currency,pieces,corrections,from_seller\n"
+
+fn totals_under_full_refund(orders: [Text]) -> CommandResult {
+  run_command("reconcile --totals", input: input_of("full_refund", orders))
+}
+
+test "--totals adds up the rows for each seller and currency" with scenarios {
+  corrected_twice = corrections([("0.00", "-0.02"), ("0.00", "-0.02")])
+  paid_rightly = paid([("10.00", "8.23"), ("10.00", "8.21"), ("15.00", "12.80")])
+  orders = [
+    old_yen_entry([`"seller": "ada"`]),
+    old_dinar_entry([], [ada]),
+    thirds_entry([ada, old_thirds()]),
+    with_id(thirds_entry([ada, old_thirds([("15.00", "12.80")]), corrected_twice]), "A-1004"),
+    with_id(euro_entry("10.00", [`"seller": ""`]), "A-1002"),
+    with_id(thirds_entry([`"seller": "Bo"`, paid_rightly]), "A-1005"),
+  ]
+
+  expected = """
+    ,EUR,8.23,0.00,8.23
+    Ada,EUR,12.80,0.00,12.80
+    Ada,USD,17.22,0.02,17.24
+    ada,JPY,0,-1,-1
+
+    """
+
+  with_tool(() => {
+    expect totals_under_full_refund(orders) == CommandResult { stdout: totals_header + expected }
+  })
+}
+
+test "--totals always has a header, and quotes a name that needs it" with scenarios {
+  with_tool(() => {
+    expect totals_under_full_refund([]) == CommandResult { stdout: totals_header }
+    expect totals_under_full_refund([old_yen_entry([sato])])
+      == CommandResult { stdout: totals_header + `"Sato, ""Ken""",JPY,0,-1,-1` + "\n" }
   })
 }
 

@@ -1,6 +1,7 @@
 // What `reconcile` prints: CSV for the payouts team.
 import ./orders { Order }
 import ./reconcile { Row }
+import ./totals { Total }
 
 pub fn of_rows(orders: [Order]) -> Text {
   var sheet = "order,seller,entry,to_buyer,buyer_currency,from_seller,seller_currency,overpaid\n"
@@ -21,6 +22,17 @@ fn row_line(order: Order, row: Row) -> Text {
   from_seller = "{order.seller.format(row.from_seller)},{order.seller}"
   overpaid = order.buyer.format(row.overpaid)
   "{field(order.id)},{field(order.seller_name)},{entry},{to_buyer},{from_seller},{overpaid}\n"
+}
+
+pub fn of_totals(orders: [Order]) -> Text {
+  "seller,currency,pieces,corrections,from_seller\n" + totals.of(orders).map(total_line).join("")
+}
+
+fn total_line(total: Total) -> Text {
+  currency = total.account.currency
+  amounts = [total.pieces, total.corrections, total.pieces + total.corrections]
+  columns = amounts.map(amount => currency.format(amount)).join(",")
+  "{field(total.account.seller)},{currency},{columns}\n"
 }
 
 const needs_quotes = ascii_set(",\"\r\n")
