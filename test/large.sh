@@ -1,6 +1,7 @@
 #!/bin/sh
 # Runs the largest amount that can be read, the longest splits, and a refund in 100,000 pieces,
-# through both commands. Then it settles those pieces again, as paid.
+# through settle and audit. Then it settles those pieces again, as paid, and reconciles them as the
+# old function paid them. Last, it reconciles totals that don't fit 64 bits.
 set -eu
 
 # Takes the goods and the pieces.
@@ -45,3 +46,28 @@ sed 's/full_refund/never/' paid | "$PROGRAM" settle > out 2> err || code=$?
 [ "$code" = 2 ]
 [ ! -s out ]
 grep -qF 'piece 100000 was paid as 1000.01 USD' err
+
+# The old function has paid all but the last piece, and has taken a whole cent for each.
+{
+  sed 's/}]}$/, "paid": [/' in
+  yes '{"to_buyer": 0.01, "from_seller": 0.01}' | head -n 99999 | paste -sd, -
+  echo ']}]}'
+} | "$PROGRAM" reconcile > out
+cmp out - <<END
+order,seller,entry,to_buyer,buyer_currency,from_seller,seller_currency,overpaid
+A,,100000,1000.01,USD,913.71,EUR,0.00
+A,,correction,0.00,USD,-177.67,EUR,0.00
+END
+
+# Each piece is too large for the old function, and comes to 9 * 10^18 yen.
+fields='"buyer_currency": "USD", "seller_currency": "JPY", "rate": 10000, "commission_percent": 0,
+  "goods": 9e14, "refund": [9e14], "corrections": [{"to_buyer": 0, "from_seller": -9e14}]'
+{
+  echo '{"policy": {"refund_shipping": "never"}, "orders": ['
+  seq 20000 | sed "s/.*/{\"id\": \"&\", $(echo $fields)}/" | paste -sd, -
+  echo ']}'
+} | "$PROGRAM" reconcile --totals > out
+cmp out - <<END
+seller,currency,pieces,corrections,from_seller
+,JPY,180000000000000000000000,18000000000000000000,180018000000000000000000
+END

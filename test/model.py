@@ -195,9 +195,30 @@ def payments(order, needed):
     return [(b[0] - a[0], b[1] - a[1]) for a, b in itertools.pairwise(totals)]
 
 
+def shown(amount, code):
+    """With the currency's places, or as many more as it takes."""
+    places = next(n for n in range(PLACES[code], 5) if rounded(amount, n) == amount)
+    return f"{float(amount):.{places}f}"
+
+
+def as_json(amounts):
+    return [{"to_buyer": float(a), "from_seller": float(b)} for a, b in amounts]
+
+
+def from_json(entries):
+    return [(exact(entry["to_buyer"]), exact(entry["from_seller"])) for entry in entries]
+
+
 def money(order, amounts):
     codes = order["buyer_currency"], order["seller_currency"]
-    return " and ".join(f"{float(n):.{PLACES[code]}f} {code}" for n, code in zip(amounts, codes))
+    return " and ".join(f"{shown(n, code)} {code}" for n, code in zip(amounts, codes))
+
+
+def refusal(order, number, was, now):
+    return (
+        f"refunds: order {order['id']}: piece {number} was paid as {money(order, was)}, "
+        f"but comes to {money(order, now)}\n"
+    )
 
 
 def edited(rng, order):
@@ -221,12 +242,10 @@ def check_payments(rng, orders, condition):
         paid = paid[: rng.randint(0, len(paid))]
         order = edited(rng, order)
         unpaid.append(order)
-        written = [{"to_buyer": float(a), "from_seller": float(b)} for a, b in paid]
-        with_paid.append(order | {"paid": written})
+        with_paid.append(order | {"paid": as_json(paid)})
         due = payments(order, share_needed(order, condition))
         refusals += [
-            f"refunds: order {order['id']}: piece {number} was paid as {money(order, was)}, "
-            f"but comes to {money(order, now)}\n"
+            refusal(order, number, was, now)
             for number, (was, now) in enumerate(zip(paid, due), 1)
             if was != now
         ]
@@ -234,6 +253,115 @@ def check_payments(rng, orders, condition):
     expected = (2, "", refusals[0]) if refusals else run(["settle"], unpaid, condition)
     assert run(["settle"], with_paid, condition) == expected, with_paid
     assert refusals or expected[0] == 0, expected
+    return bool(refusals)
+
+
+def old_payments(order, needed):
+    """What the old function books for each piece, for the buyer and the seller."""
+    rate, goods, shipping = (exact(order[name]) for name in ["rate", "goods", "shipping"])
+    booked, refunded, is_waiting = [], 0, needed != NEVER
+    for piece in (rounded(exact(piece), 2) for piece in order["refund"]):
+        refunded += piece
+        shipped = 0
+        if is_waiting and refunded >= needed * rounded(goods, 2):
+            shipped, is_waiting = rounded(shipping, 2), False
+        converted = rounded(piece * rate, 2)
+        commission = rounded(converted * exact(order["commission_percent"]) / 100, 2)
+        booked.append((piece + shipped, converted - commission + rounded(shipped * rate, 2)))
+    return booked
+
+
+def partly_paid(rng, order, condition):
+    """Has either function pay each of the first pieces, and books some arbitrary corrections."""
+    needed = share_needed(order, condition)
+    paid = [rng.choice(both) for both in zip(payments(order, needed), old_payments(order, needed))]
+    units = [10 ** PLACES[order[side]] for side in ["buyer_currency", "seller_currency"]]
+    corrections = [
+        [Fraction(rng.randint(-3000, 3000), unit) for unit in units]
+        for _ in range(rng.choice([0, 0, 0, 1, 7]))
+    ]
+    return order | {
+        "seller": rng.choice(["", "Ada", "ada", "Ada B", 'Sato, "Ken"', "a\nb", "\uff21", "\U0001f600"]),
+        "paid": as_json(paid[: rng.randint(0, len(paid))]),
+        "corrections": as_json(corrections),
+    }
+
+
+def rows_due(order, needed):
+    """Each row's entry, to_buyer, from_seller and overpaid."""
+    pieces, paid = payments(order, needed), from_json(order["paid"])
+    rows = [(n, *amounts, 0) for n, amounts in enumerate(pieces, 1) if n > len(paid)]
+    buyer, seller = (
+        sum(piece[side] for piece in pieces[: len(paid)])
+        - rounded(sum(payment[side] for payment in paid), PLACES[order[currency]])
+        - sum(booked[side] for booked in from_json(order["corrections"]))
+        for side, currency in enumerate(["buyer_currency", "seller_currency"])
+    )
+    overpaid = max(-buyer - sum(row[1] for row in rows), 0)
+    correction = (buyer + overpaid, seller, overpaid)
+    return rows + [("correction", *correction)] * any(correction)
+
+
+def csv_text(header, lines):
+    def field(text):
+        return '"' + text.replace('"', '""') + '"' if re.search('[,"\r\n]', text) else text
+
+    return header + "\n" + "".join(",".join(map(field, line)) + "\n" for line in lines)
+
+
+def check_sheets(orders, condition):
+    """Checks the rows and the totals. Returns each order's rows."""
+    all_rows = [rows_due(order, share_needed(order, condition)) for order in orders]
+    lines, totals = [], collections.defaultdict(lambda: [0, 0])
+    for order, rows in zip(orders, all_rows):
+        buyer, seller = order["buyer_currency"], order["seller_currency"]
+        for entry, to_buyer, from_seller, overpaid in rows:
+            amounts = [shown(to_buyer, buyer), buyer, shown(from_seller, seller), seller]
+            lines.append([order["id"], order["seller"], str(entry), *amounts, shown(overpaid, buyer)])
+            totals[order["seller"], seller][entry == "correction"] += from_seller
+
+    header = "order,seller,entry,to_buyer,buyer_currency,from_seller,seller_currency,overpaid"
+    assert run(["reconcile"], orders, condition) == (0, csv_text(header, lines), ""), orders
+    lines = [
+        [name, code, *(shown(amount, code) for amount in [*sums, sum(sums)])]
+        for (name, code), sums in sorted(totals.items())
+    ]
+    expected = csv_text("seller,currency,pieces,corrections,from_seller", lines)
+    assert run(["reconcile", "--totals"], orders, condition) == (0, expected, ""), orders
+    return all_rows
+
+
+def check_round(orders, condition):
+    """Reconciles, records the rows and reconciles again. Returns how many buyers stay overpaid."""
+    recorded = [
+        order | {
+            "paid": order["paid"] + as_json(row[1:3] for row in rows if row[0] != "correction"),
+            "corrections": order["corrections"]
+            + as_json(row[1:3] for row in rows if row[0] == "correction"),
+        }
+        for order, rows in zip(orders, check_sheets(orders, condition))
+    ]
+    left = [row for rows in check_sheets(recorded, condition) for row in rows]
+    assert all(row[:3] == ("correction", 0, 0) for row in left), recorded
+    return len(left)
+
+
+def check_edits(rng, orders, condition):
+    """Edits orders that are partly paid. Returns whether reconcile refuses them."""
+    orders, refusals = [edited(rng, order) for order in orders], []
+    for order in orders:
+        needed = share_needed(order, condition)
+        each = zip(from_json(order["paid"]), payments(order, needed), old_payments(order, needed))
+        refusals += [
+            refusal(order, number, was, now)
+            for number, (was, now, old) in enumerate(each, 1)
+            if was not in (now, old)
+        ]
+
+    if refusals:
+        assert run(["reconcile"], orders, condition) == (2, "", refusals[0]), orders
+    else:
+        check_sheets(orders, condition)
     return bool(refusals)
 
 
@@ -298,6 +426,14 @@ def main():
         orders = [make_order(rng, *pair, 5, 5000) for pair in rng.sample(currencies, 2)]
         refused[check_payments(rng, orders, condition)] += 1
     assert min(refused[True], refused[False]) >= 40, refused
+
+    overpaid, refused = 0, collections.Counter()
+    for condition, _ in CONDITIONS * 20:
+        orders = [make_order(rng, *pair, 5, rng.choice([9, 5000])) for pair in currencies]
+        orders = [partly_paid(rng, order, condition) for order in orders]
+        overpaid += check_round(orders, condition)
+        refused[check_edits(rng, rng.sample(orders, 2), condition)] += 1
+    assert overpaid >= 40 and min(refused[True], refused[False]) >= 20, (overpaid, refused)
 
 
 main()
