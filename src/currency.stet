@@ -91,6 +91,7 @@ pub fn Currency.ten_thousandths(self, amount: Int) -> i128 {
 pub fn Currency.nearest(self, ten_thousandths: i128) -> i128 {
   require ten_thousandths >= 0
   claim is_nearest(result, ten_thousandths * @per_main_unit(), 10_000)
+  claim 0 <= result <= ten_thousandths
 
   ten_thousandths.div_round(@unit(), :half_up) else never
 }

@@ -39,6 +39,9 @@ pub fn entitlement(sale: Sale, condition: ShippingCondition, refunded: Amount) -
   // No fee is returned beyond what was charged.
   claim result.commission <= sale.commission
 
+  // The seller gives up no more than the goods came to.
+  claim result.seller_goods <= sale.seller_goods
+
   // Apart from shipping, the seller pays within one smallest unit of the unrounded amount.
   spec unit = sale.terms.rate.denominator * 1_000_000
   spec unrounded = refunded * sale.terms.rate.numerator * (1_000_000 - sale.terms.commission)

@@ -1,7 +1,7 @@
 // What's to be paid today for an order: its due pieces, and a correction for those already paid.
 import ./currency { Currency }
 import ./entitlement { Reversal }
-import ./orders { Order }
+import ./orders { Order, Payment }
 import ./ratio { is_nearest }
 
 pub type Entry = piece(number: Int) | correction
@@ -29,8 +29,8 @@ pub fn rows(order: Order) -> List<Row> {
   }
 
   // The rows bring the seller to the total of one refund, and the buyer to that plus `overpaid`.
-  claim brings_seller_to(order, from_seller, order.refund.at_once().from_seller())
-  claim brings_buyer_to(order, to_buyer, order.refund.at_once().to_buyer() + overpaid)
+  claim taken_so_far(order) + from_seller == order.refund.at_once().from_seller()
+  claim given_so_far(order) + to_buyer == order.refund.at_once().to_buyer() + overpaid
 
   // The buyer is never charged, and only stays overpaid if the rows give them nothing.
   claim to_buyer >= 0
@@ -38,11 +38,14 @@ pub fn rows(order: Order) -> List<Row> {
 
   reversals = order.refund.reversals()
   first_due = order.paid.size
-  due = reversals[first_due..]
-  var all_rows = List.filled_by(due.size, at => piece_row(due[at], first_due + at + 1))
-  correction = correction_row(order, reversals[..first_due], due)
-  if not correction.is_zero() { all_rows.push(correction) }
-  all_rows
+  prove every piece in reversals {
+    piece.seller_goods + piece.seller_shipping <= Int.max_value()
+  }
+
+  var due = List<Row>()
+  for at in first_due..reversals.size { due.push(piece_row(reversals[at], at + 1)) }
+  correction = correction_row(order, due)
+  if correction.is_zero() { due } else { due + [correction] }
 }
 
 fn piece_row(piece: Reversal, number: Int) -> Row {
@@ -54,17 +57,44 @@ fn piece_row(piece: Reversal, number: Int) -> Row {
   }
 }
 
-fn correction_row(order: Order, paid_pieces: [Reversal], due: [Reversal]) -> Row {
-  owed_to_buyer = paid_pieces.sum(piece => i128(piece.to_buyer()))
-    - order.buyer.nearest(order.paid.sum(payment => i128(payment.to_buyer.units)))
-    - order.corrections.sum(booked => i128(booked.to_buyer))
-  from_seller = paid_pieces.sum(piece => i128(piece.from_seller()))
-    - order.seller.nearest(order.paid.sum(payment => i128(payment.from_seller.units)))
-    - order.corrections.sum(booked => i128(booked.from_seller))
+fn correction_row(order: Order, due: [Row]) -> Row {
+  proved require every row in due {
+    0 <= row.to_buyer <= Int.max_value() and Int.min_value() <= row.from_seller <= Int.max_value()
+  }
+
+  spec to_buyer_today = due.sum(row => row.to_buyer) + result.to_buyer
+  spec from_seller_today = due.sum(row => row.from_seller) + result.from_seller
+  claim never panics
+  claim result.entry is :correction
+  claim taken_so_far(order) + from_seller_today == order.refund.at_once().from_seller()
+  claim given_so_far(order) + to_buyer_today == order.refund.at_once().to_buyer() + result.overpaid
+  claim to_buyer_today >= 0 and result.overpaid >= 0
+  claim result.overpaid == 0 or to_buyer_today == 0
+
+  // The paid pieces come to the whole refund, less those that are due.
+  whole = order.refund.at_once()
+  due_to_buyer = total(due.map(row => Int(row.to_buyer)))
+  owed_to_buyer = whole.to_buyer()
+    - due_to_buyer
+    - order.buyer.nearest(total(order.paid.map(payment => payment.to_buyer.units)))
+    - total(order.corrections.map(booked => booked.to_buyer))
+  from_seller = whole.from_seller()
+    - total(due.map(row => Int(row.from_seller)))
+    - order.seller.nearest(total(order.paid.map(payment => payment.from_seller.units)))
+    - total(order.corrections.map(booked => booked.from_seller))
 
   // A buyer can't be charged, so no more is taken back than the due pieces give them.
-  to_buyer = max(owed_to_buyer, -due.sum(piece => i128(piece.to_buyer())))
+  to_buyer = max(owed_to_buyer, -due_to_buyer)
   Row { entry: :correction, to_buyer, from_seller, overpaid: to_buyer - owed_to_buyer }
+}
+
+fn total(amounts: [Int]) -> i128 {
+  claim never panics
+  claim result == amounts.sum()
+  claim -(1 << 120) <= result <= 1 << 120
+
+  proof sum_bounds(amounts, amount => amount, Int.min_value(), Int.max_value())
+  amounts.sum(amount => i128(amount))
 }
 
 fn Row.is_zero(self) -> Bool { @to_buyer == 0 and @from_seller == 0 and @overpaid == 0 }
@@ -77,20 +107,22 @@ spec fn Row.is_for(self, piece: Reversal, number: Int) -> Bool {
     and @overpaid == 0
 }
 
-// Whether the order's payments and corrections, and `today`, come to `total` for the buyer.
-spec fn brings_buyer_to(order: Order, today: Int, total: Int) -> Bool {
-  rest = total - today - order.corrections.sum(booked => booked.to_buyer)
-  rounds_to(order.buyer, order.paid.sum(payment => payment.to_buyer.units), rest)
+// What the order's payments and corrections have given the buyer.
+spec fn given_so_far(order: Order) -> Int {
+  rounded(order.buyer, order.paid.sum(payment => payment.to_buyer.units))
+    + order.corrections.sum(booked => booked.to_buyer)
 }
 
-spec fn brings_seller_to(order: Order, today: Int, total: Int) -> Bool {
-  rest = total - today - order.corrections.sum(booked => booked.from_seller)
-  rounds_to(order.seller, order.paid.sum(payment => payment.from_seller.units), rest)
+spec fn taken_so_far(order: Order) -> Int {
+  rounded(order.seller, order.paid.sum(payment => payment.from_seller.units))
+    + order.corrections.sum(booked => booked.from_seller)
 }
 
-// This is equality, unless the old function has left a fraction of a smallest unit.
-spec fn rounds_to(currency: Currency, ten_thousandths: Int, amount: Int) -> Bool {
-  is_nearest(amount, ten_thousandths * currency.per_main_unit(), 10_000)
+// In smallest units. This is exact, unless the old function has left a fraction of one.
+spec fn rounded(currency: Currency, ten_thousandths: Int) -> Int {
+  claim is_nearest(result, ten_thousandths * currency.per_main_unit(), 10_000)
+
+  (ten_thousandths * currency.per_main_unit() + 5000).floor_div(10_000)
 }
 
 // Once an order's rows are recorded, its next rows pay nothing, and show the same `overpaid`.
@@ -99,6 +131,37 @@ pub proof fn second_run_has_nothing_to_pay(first: Order, second: Order) {
 
   claim every row in rows(second) { row.to_buyer == 0 and row.from_seller == 0 }
   claim rows(second).sum(row => row.overpaid) == rows(first).sum(row => row.overpaid)
+
+  recording_adds_the_rows(first, second, rows(first))
+}
+
+// Recorded rows count just as they did when they were due, so no rounding changes.
+proof fn recording_adds_the_rows(first: Order, second: Order, earlier: [Row]) {
+  require records(second, first, earlier)
+
+  claim given_so_far(second) == given_so_far(first) + earlier.sum(row => row.to_buyer)
+  claim taken_so_far(second) == taken_so_far(first) + earlier.sum(row => row.from_seller)
+
+  due_count = first.refund.pieces.size - first.paid.size
+  sums_have_same_worth(first, earlier[..due_count], second.paid[first.paid.size..])
+}
+
+proof fn sums_have_same_worth(order: Order, due: [Row], paid: [Payment]) {
+  require due.size == paid.size
+  require every at, payment in paid { is_paid_as(order, due[at], payment) }
+
+  claim order.buyer.is_worth(due.sum(row => row.to_buyer), paid.sum(each => each.to_buyer.units))
+  claim order.seller.is_worth(
+    due.sum(row => row.from_seller),
+    paid.sum(each => each.from_seller.units),
+  )
+
+  if due.size > 0 { sums_have_same_worth(order, due[1..], paid[1..]) }
+}
+
+spec fn is_paid_as(order: Order, row: Row, payment: Payment) -> Bool {
+  order.buyer.is_worth(row.to_buyer, payment.to_buyer.units)
+    and order.seller.is_worth(row.from_seller, payment.from_seller.units)
 }
 
 // Whether `second` is `first` with each piece's row added to `paid`, and any other to
@@ -114,8 +177,7 @@ spec fn records(second: Order, first: Order, first_rows: [Row]) -> Bool {
     and second.paid.size == first.paid.size + due_count
     and second.corrections.size == first.corrections.size + first_rows.size - due_count
     and every at, payment in second.paid[first.paid.size..] {
-      first.buyer.is_worth(first_rows[at].to_buyer, payment.to_buyer.units)
-        and first.seller.is_worth(first_rows[at].from_seller, payment.from_seller.units)
+      is_paid_as(first, first_rows[at], payment)
     }
     and every at, booked in second.corrections[first.corrections.size..] {
       booked.to_buyer == first_rows[due_count + at].to_buyer

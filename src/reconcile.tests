@@ -1,5 +1,5 @@
 import ./currency { FourPlaces }
-import ./orders { Correction, Payment }
+import ./orders { Correction }
 import ./outcome
 import ./payments
 import ./policy { ShippingCondition }

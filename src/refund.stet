@@ -78,6 +78,12 @@ pub fn Refund.reversals(self) -> List<Reversal> {
   // No piece pays the seller.
   claim every reversal in result { reversal.commission <= reversal.seller_goods }
 
+  // No piece takes more from the seller than the whole sale came to.
+  claim every reversal in result {
+    reversal.seller_goods <= @sale.seller_goods
+      and reversal.seller_shipping <= @sale.seller_shipping
+  }
+
   // At one unit for one, each piece is the same on both sides.
   claim if @sale.terms.rate.numerator == @sale.terms.rate.denominator {
     every reversal in result {
