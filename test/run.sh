@@ -26,6 +26,12 @@ expect_text out 'is left with -0.30.'
 expect_exit 1 "$PROGRAM" audit "$samples/thirds.json"
 expect_text out '0.05 EUR  11.75 + 5 x 3.65'
 
+expect_exit 0 "$PROGRAM" reconcile "$samples/partly_paid.json"
+expect_text out 'A-1001,Ada,correction,0.00,USD,-0.02,EUR,0.00'
+
+expect_exit 0 "$PROGRAM" reconcile "$samples/partly_paid.json" --totals
+expect_text out 'Ada,EUR,12.80,-0.02,12.78'
+
 expect_exit 2 "$PROGRAM" settle missing
 expect_text err 'no such file or folder'
 
