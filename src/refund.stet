@@ -2,8 +2,8 @@
 // it, so each piece makes up for the rounding of those that came earlier.
 import ./entitlement { Reversal, entitlement }
 import ./policy { ShippingCondition, allows_shipping }
-import ./ratio { Amount }
-import ./sale { Sale }
+import ./ratio { Amount, Ratio }
+import ./sale { Sale, is_converted }
 
 // A refund of some or all of a sale's goods, in the pieces that it's paid in.
 pub type Refund {
@@ -135,9 +135,15 @@ fn reverse_between(sale: Sale, condition: ShippingCondition, from: Amount, to: A
   // No entitlement shrinks as more is refunded, so each difference is an Amount.
   claim never panics
   claim result.commission <= result.seller_goods
+  claim if sale.terms.rate.numerator == sale.terms.rate.denominator {
+    result.seller_goods == result.goods and result.seller_shipping == result.shipping
+  }
 
   earlier = entitlement(sale, condition, from)
   later = entitlement(sale, condition, to)
+  proof one_for_one(sale.terms.rate, from, earlier.seller_goods)
+  proof one_for_one(sale.terms.rate, to, later.seller_goods)
+  proof one_for_one(sale.terms.rate, sale.terms.shipping, sale.seller_shipping)
   Reversal {
     goods: later.goods - earlier.goods,
     shipping: later.shipping - earlier.shipping,
@@ -145,4 +151,10 @@ fn reverse_between(sale: Sale, condition: ShippingCondition, from: Amount, to: A
     seller_shipping: later.seller_shipping - earlier.seller_shipping,
     commission: later.commission - earlier.commission,
   }
+}
+
+proof fn one_for_one(rate: Ratio, amount: Int, converted: Int) {
+  require is_converted(converted, amount, rate)
+
+  claim if rate.numerator == rate.denominator { converted == amount }
 }
