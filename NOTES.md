@@ -1,7 +1,7 @@
 # Notes
 
 ## Open questions about the spec
-- **How is a piece of more than about 922 trillion recorded?** The limit on amounts stays, so `reconcile` can list such a piece as due, but `paid` can't hold it, and a second run would list it again. A correction that large can be recorded as several.
+- **What if a return fee is more than the first piece gives the buyer?** The ticket takes the whole fee off the first piece, but that would charge the buyer, against rule 5. So that piece gives them 0, and the rest comes off the next pieces, since dropping it would break rule 1. If the whole refund is less than the fee, the marketplace bears the difference.
 
 ## Rules that must always hold
 1. Refunding in pieces gives exactly the same totals as refunding the same amount at once.
@@ -14,17 +14,21 @@
 8. Amounts are read exactly, and converted to the seller's own smallest unit, however many places either currency has.
 9. Each order is settled and audited under its own condition if it has one, and otherwise under the file's.
 10. `settle` never prints a statement that disagrees with a payment in `paid`, and never refuses an input for payments that all agree.
-11. With one currency on both sides, the buyer gets exactly what the seller and the marketplace pay.
+11. With one currency on both sides, the buyer gets exactly what the seller and the marketplace pay. What the marketplace pays is the commission that it returns, less the return fee that it takes.
 12. `reconcile` prints nothing unless each entry in `paid` is, in both amounts, either what its piece comes to or what the old function books for it, and it never refuses payments that all are.
 13. Whichever function paid which pieces, an order's rows bring the seller to exactly the total of one refund, and the buyer to that plus `overpaid`, apart from at most half a smallest unit that the old function booked.
 14. Once the rows are recorded, a second run has nothing to pay.
 15. An order's rows never add up to a charge on the buyer.
+16. A return fee is taken only once for an order. All of it comes off the first piece, if that piece gives the buyer as much.
+17. A return fee never changes what the seller pays or is left with.
+18. An order with no return fee gets just the answers that it got before there were any.
 
 ## Other rules
 - A refund is converted at the sale's rate, never at a later one.
 - Halves round up.
 - Goods and shipping are converted and rounded separately.
 - Shipping is never refunded before some goods are, even under `at_least_percent` 0.
+- A return fee comes off refunded shipping as well as goods.
 - The seller bears the kept fees, so a full refund can leave them below zero.
 - One bad order refuses the whole input: a repeated id, an unknown field or currency, one currency on both sides at a rate other than 1, an amount with more places than its currency (or in `paid`, than two if that's more), a piece of zero, pieces that exceed the goods, or more entries in `paid` than pieces. An empty `refund` is allowed.
 - An optional field can be left out, but can't be null.
@@ -44,3 +48,4 @@ The owner has decided these:
 - Shipping is never refunded on free goods, since there can be no piece.
 - `--max-pieces` is at most 1,000,000.
 - If an order overflows the old function's cents, the audit stops there and exits with 2.
+- No refund comes near 922 trillion, so the limit on amounts stays, though `paid` can't record a larger piece.
