@@ -8,6 +8,8 @@ pub data Reversal {
   // The buyer gets these, in the buyer's currency.
   goods: Amount,
   shipping: Amount,
+  // The marketplace takes this off them, and keeps it.
+  return_fee: Amount,
   // The seller gives these up, in the seller's currency.
   seller_goods: Amount,
   seller_shipping: Amount,
@@ -15,7 +17,7 @@ pub data Reversal {
   commission: Amount,
 }
 
-pub fn Reversal.to_buyer(self) -> Int { @goods + @shipping }
+pub fn Reversal.to_buyer(self) -> Int { @goods + @shipping - @return_fee }
 
 pub fn Reversal.from_seller(self) -> Int {
   // The seller and the marketplace pay for all that's undone, and for nothing else.
@@ -47,9 +49,13 @@ pub fn entitlement(sale: Sale, condition: ShippingCondition, refunded: Amount) -
   spec unrounded = refunded * sale.terms.rate.numerator * (1_000_000 - sale.terms.commission)
   claim -unit <= (result.from_seller() - result.seller_shipping) * unit - unrounded <= unit
 
-  // The buyer gets back the goods and any shipping, and no more than they paid.
-  claim result.to_buyer() == refunded + result.shipping
-  claim refunded <= result.to_buyer() <= sale.terms.goods + sale.terms.shipping
+  // The whole return fee is taken, unless that would leave the buyer less than nothing.
+  claim result.return_fee <= sale.terms.return_fee
+  claim result.return_fee == sale.terms.return_fee or result.to_buyer() == 0
+
+  // The buyer gets back the goods and any shipping, less that fee, and no more than they paid.
+  claim result.to_buyer() == refunded + result.shipping - result.return_fee
+  claim 0 <= result.to_buyer() <= sale.terms.goods + sale.terms.shipping
 
   // No refund, however large, leaves the seller out more than the kept fees.
   claim sale.payout() - result.from_seller() >= -sale.terms.kept_fees
@@ -78,9 +84,12 @@ pub fn entitlement(sale: Sale, condition: ShippingCondition, refunded: Amount) -
   )
 
   has_shipping = condition.is_met(refunded, sale.terms.goods)
+  shipping = if has_shipping { sale.terms.shipping } else { 0 }
   Reversal {
     goods: refunded,
-    shipping: if has_shipping { sale.terms.shipping } else { 0 },
+    shipping,
+    // A buyer can't be charged, so what the refund doesn't cover yet waits for later pieces.
+    return_fee: min(sale.terms.return_fee, refunded + shipping),
     seller_goods,
     seller_shipping: if has_shipping { sale.seller_shipping } else { 0 },
     commission,

@@ -2,8 +2,15 @@ import ./samples { euro_sale }
 
 test "a partial refund returns its share of the commission" {
   owed = entitlement(euro_sale(), :full_refund, 1000)
-  expect owed
-    == Reversal { goods: 1000, shipping: 0, seller_goods: 914, seller_shipping: 0, commission: 91 }
+  expect owed == Reversal {
+    goods: 1000,
+    shipping: 0,
+    return_fee: 0,
+    seller_goods: 914,
+    seller_shipping: 0,
+    commission: 91,
+  }
+
   expect (owed.to_buyer(), owed.from_seller()) == (1000, 823)
 }
 

@@ -62,7 +62,7 @@ spec fn Outcome.is_left_by(self, order: Order, pieces: [Amount], bookings: [Book
       owed.seller_goods + owed.seller_shipping - owed.commission,
       taken + @seller_stray,
     )
-    and order.buyer.is_worth(owed.goods + owed.shipping, paid - @buyer_stray)
+    and order.buyer.is_worth(owed.goods + owed.shipping - owed.return_fee, paid - @buyer_stray)
     and (if returned > charged {
       charged + @excess_commission == returned
     } else {

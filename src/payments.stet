@@ -70,7 +70,7 @@ pub spec fn all_agree(order: Order, pieces: [Reversal]) -> Bool {
 
 spec fn agrees(order: Order, payment: Payment, piece: Reversal) -> Bool {
   from_seller = piece.seller_goods + piece.seller_shipping - piece.commission
-  order.buyer.is_worth(piece.goods + piece.shipping, payment.to_buyer.units)
+  order.buyer.is_worth(piece.goods + piece.shipping - piece.return_fee, payment.to_buyer.units)
     and order.seller.is_worth(from_seller, payment.from_seller.units)
 }
 

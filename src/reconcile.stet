@@ -102,7 +102,7 @@ fn Row.is_zero(self) -> Bool { @to_buyer == 0 and @from_seller == 0 and @overpai
 spec fn Row.is_for(self, piece: Reversal, number: Int) -> Bool {
   @entry is :piece(shown)
     and shown == number
-    and @to_buyer == piece.goods + piece.shipping
+    and @to_buyer == piece.goods + piece.shipping - piece.return_fee
     and @from_seller + piece.commission == piece.seller_goods + piece.seller_shipping
     and @overpaid == 0
 }

@@ -73,13 +73,14 @@ fn Order.record(edit self, paid_rows: [Row]) {
 test "rounds of paying and recording end at the totals of one refund" (
   steps: List<(u8, Bool)>,
   shipping: u8,
+  return_fee: u8,
   commission: Millionths,
   condition: ShippingCondition,
 ) {
   (buyer, seller) = (currency_of(each("KWD", "JPY")), currency_of(each("USD", "KRW")))
   pieces = steps.map(step => Amount(Int(step.0) + 1))
   rate = buyer.rate_to(seller, 3.2573)
-  terms = Terms { goods: pieces.sum(), shipping, kept_fees: 0, rate, commission }
+  terms = Terms { goods: pieces.sum(), shipping, kept_fees: 0, return_fee, rate, commission }
   sale = Sale.of(terms) else panic("it fits")
   refund = Refund.of(sale, condition, []) else panic("it's empty")
   var order = Order { id: "A", buyer, seller, rate: 3.2573, refund }

@@ -123,6 +123,7 @@ pub spec fn is_first_to_allow_shipping(refund: Refund, at: Int) -> Bool {
 pub spec fn adds_up_to(parts: [Reversal], whole: Reversal) -> Bool {
   parts.sum(part => part.goods) == whole.goods
     and parts.sum(part => part.shipping) == whole.shipping
+    and parts.sum(part => part.return_fee) == whole.return_fee
     and parts.sum(part => part.seller_goods) == whole.seller_goods
     and parts.sum(part => part.seller_shipping) == whole.seller_shipping
     and parts.sum(part => part.commission) == whole.commission
@@ -147,6 +148,7 @@ fn reverse_between(sale: Sale, condition: ShippingCondition, from: Amount, to: A
   Reversal {
     goods: later.goods - earlier.goods,
     shipping: later.shipping - earlier.shipping,
+    return_fee: later.return_fee - earlier.return_fee,
     seller_goods: later.seller_goods - earlier.seller_goods,
     seller_shipping: later.seller_shipping - earlier.seller_shipping,
     commission: later.commission - earlier.commission,

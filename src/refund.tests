@@ -32,6 +32,30 @@ test "a new piece leaves the earlier ones as they were paid" {
   expect reversals_of(condition, pieces[..paid]) == reversals_of(condition, pieces)[..paid]
 }
 
+// The return fee that each piece takes, and what the piece then gives the buyer.
+fn after_fee(
+  return_fee: Amount,
+  condition: ShippingCondition,
+  pieces: [Amount],
+) -> List<(Int, Int)> {
+  sale = Sale.of(Terms { ..euro_sale().terms, return_fee }) else panic("it fits")
+  refund = Refund.of(sale, condition, pieces) else panic("it's within the goods")
+  refund.reversals().map(piece => (Int(piece.return_fee), piece.to_buyer()))
+}
+
+test "the whole return fee comes off the first piece, with any shipping that it has" {
+  expect after_fee(450, :full_refund, [1000, 1000, 1000]) == [(450, 550), (0, 1000), (0, 1500)]
+  expect after_fee(450, :full_refund, [450, 1]) == [(450, 0), (0, 1)]
+  expect after_fee(450, :any_refund, [100, 100]) == [(450, 150), (0, 100)]
+  expect after_fee(450, :any_refund, []) == []
+}
+
+test "what the first piece doesn't cover comes off the next, and never charges the buyer" {
+  expect after_fee(450, :full_refund, [449, 1000]) == [(449, 0), (1, 999)]
+  expect after_fee(450, :at_least(100_000), [100, 100, 100]) == [(100, 0), (100, 0), (250, 350)]
+  expect after_fee(Int.max_value(), :full_refund, [1000, 2000]) == [(1000, 0), (2500, 0)]
+}
+
 expect reversals_of(:any_refund, []) == []
 expect Refund.of(euro_sale(), :any_refund, [3000, 1]) is none
 expect Refund.of(euro_sale(), :any_refund, [1, Int.max_value()]) is none
@@ -39,17 +63,27 @@ expect Refund.of(euro_sale(), :any_refund, [1, Int.max_value()]) is none
 test "pieces give the totals of a single piece" (
   sizes: List<u16>,
   unrefunded: u8,
+  return_fee: u16,
   numerator: u16,
   commission: Millionths,
   condition: ShippingCondition,
 ) {
   pieces = sizes.map(size => Amount(size))
   rate = Ratio { numerator, denominator: 1000 }
-  terms = Terms { goods: pieces.sum() + unrefunded, shipping: 499, kept_fees: 30, rate, commission }
+  terms = Terms {
+    goods: pieces.sum() + unrefunded,
+    shipping: 499,
+    kept_fees: 30,
+    return_fee,
+    rate,
+    commission,
+  }
+
   sale = Sale.of(terms) else panic("it fits")
   parts = (Refund.of(sale, condition, pieces) else panic("it's within the goods")).reversals()
   whole = (Refund.of(sale, condition, [pieces.sum()]) else panic("so is this")).reversals()[0]
   expect parts.sum(part => part.to_buyer()) == whole.to_buyer()
   expect parts.sum(part => part.from_seller()) == whole.from_seller()
   expect parts.sum(part => part.commission) == whole.commission
+  expect parts.all(part => part.to_buyer() >= 0)
 }

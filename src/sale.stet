@@ -1,10 +1,11 @@
-// What was paid and charged when an order was sold.
+// What was paid and charged for an order.
 import ./ratio { Amount, Millionths, Ratio, is_nearest, share_of }
 
 pub data Terms {
   goods: Amount,           // in the buyer's currency
   shipping: Amount,        // in the buyer's currency
   kept_fees: Amount,       // in the seller's currency, and never returned
+  return_fee: Amount = 0,  // in the buyer's currency, and taken off their refund
   rate: Ratio,             // the seller's smallest units for one of the buyer's
   commission: Millionths,  // of the converted goods
 }
