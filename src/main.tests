@@ -493,6 +493,91 @@ test "--totals always has a header, and quotes a name that needs it" with scenar
   })
 }
 
+const label_fee = `"return_fee": 4.50`
+
+test "settle compares a payment with what's left after the return fee" with scenarios {
+  with_tool(() => {
+    expect settle_under_full_refund([thirds_entry([ada, label_fee, paid([("10.00", "8.23")])])])
+      == refusal(
+        "order A-1001: piece 1 was paid as 10.00 USD and 8.23 EUR, but comes to 5.50 USD and 8.23 EUR"
+      )
+  })
+}
+
+test "reconcile takes the return fee once, and corrects the old function for it" with scenarios {
+  orders = [
+    euro_entry("10.00, 10.00", [ada, label_fee]),
+    with_id(thirds_entry([ada, label_fee, paid([("5.50", "8.23")])]), "A-1002"),
+    with_id(thirds_entry([ada, label_fee, old_thirds()]), "A-1003"),
+    with_id(thirds_entry([ada, label_fee, old_thirds([("15.00", "12.80")])]), "A-1004"),
+  ]
+
+  with_tool(() => {
+    expect reconcile_under_full_refund(orders) == sheet_of([
+      "A-1001,Ada,1,5.50,USD,8.23,EUR,0.00",
+      "A-1001,Ada,2,10.00,USD,8.21,EUR,0.00",
+      "A-1002,Ada,2,10.00,USD,8.21,EUR,0.00",
+      "A-1002,Ada,3,15.00,USD,12.80,EUR,0.00",
+      "A-1003,Ada,3,15.00,USD,12.80,EUR,0.00",
+      "A-1003,Ada,correction,-4.50,USD,-0.02,EUR,0.00",
+      "A-1004,Ada,correction,0.00,USD,-0.02,EUR,4.50",
+    ])
+  })
+}
+
+test "reconcile never charges a buyer for a return fee that's more than a piece" with scenarios {
+  orders = [
+    euro_entry("3.00", [ada, label_fee]),
+    with_id(euro_entry("3.00, 10.00", [ada, label_fee, paid([("0.00", "2.47")])]), "A-1002"),
+    with_id(euro_entry("3.00", [ada, label_fee, paid([("3.00", "2.47")])]), "A-1003"),
+  ]
+
+  with_tool(() => {
+    expect reconcile_under_full_refund(orders) == sheet_of([
+      "A-1001,Ada,1,0.00,USD,2.47,EUR,0.00",
+      "A-1002,Ada,2,8.50,USD,8.22,EUR,0.00",
+      "A-1003,Ada,correction,0.00,USD,0.00,EUR,3.00",
+    ])
+  })
+}
+
+test "audit shows the return fee as the buyer's gain" with scenarios {
+  expected = """
+    Order A-1001: 30.00 of 30.00 USD refunded, at 0.9137 EUR per USD
+    New, on any split: buyer gets 30.50 USD, seller pays 29.24 EUR
+    Old, at once:      buyer gains 4.50 USD
+    Old, as given:     seller loses 0.02 EUR, buyer gains 4.50 USD
+    Old, on 1 split (all that --max-pieces allows):
+                   splits     worst  pieces
+      buyer gains       1  4.50 USD  30.00
+
+    The old function went wrong on 1 of 1 order.
+
+    """
+
+  input = input_of("full_refund", [thirds_entry([ada, label_fee])])
+  with_tool(() => {
+    expect run_command("audit --max-pieces 1", input: input)
+      == CommandResult { exit_code: 1, stdout: expected }
+  })
+}
+
+// An order that's in yen on both sides, with half of it refunded.
+fn half_yen_entry(return_fee: Str) -> Text {
+  `{"id": "Y-4004", "seller": "Bo", "buyer_currency": "JPY", "seller_currency": "JPY", "rate": 1, `
+    + `"goods": 8000, "shipping": 600, "commission_percent": 12.5, "refund": [4000], `
+    + `"refund_shipping": {"at_least_percent": 50}, "return_fee": `
+    + return_fee
+    + "}"
+}
+
+test "a return fee has to fit the buyer's currency" with scenarios {
+  with_tool(() => {
+    expect reconcile_under_full_refund([half_yen_entry("700.50")])
+      == refusal("order Y-4004: return_fee has more decimal places than JPY does")
+  })
+}
+
 test "bad input prints only a message" with scenarios {
   with_tool(() => {
     expect run_command("audit --tries 0").exit_code == 2

@@ -53,6 +53,7 @@ data Entry {
   shipping: Written = 0,
   commission_percent: Percent,
   kept_fees: Written = 0,
+  return_fee: Written = 0,
   refund: List<Written>,
   refund_shipping: WrittenCondition?,
   paid: List<Payment> = [],
@@ -145,6 +146,7 @@ spec fn is_as_written(order: Order, entry: Entry) -> Bool {
     and buyer.is_worth(terms.goods, entry.goods.units)
     and buyer.is_worth(terms.shipping, entry.shipping.units)
     and seller.is_worth(terms.kept_fees, entry.kept_fees.units)
+    and buyer.is_worth(terms.return_fee, entry.return_fee.units)
     and is_same_share(terms.commission, entry.commission_percent)
     and order.refund.pieces.size == entry.refund.size
     and every at, piece in order.refund.pieces {
@@ -183,10 +185,10 @@ fn Entry.order(self, policy: Policy) -> Order {
   }
 
   // With one currency on both sides, each piece gives the buyer exactly what the seller and the
-  // marketplace pay.
+  // marketplace pay. The marketplace returns commission, and keeps the return fee.
   claim if succeeds and @buyer_currency == @seller_currency {
     every piece in result.refund.reversals() {
-      piece.to_buyer() == piece.from_seller() + piece.commission
+      piece.to_buyer() == piece.from_seller() + piece.commission - piece.return_fee
     }
   }
 
@@ -207,6 +209,7 @@ fn Entry.order(self, policy: Policy) -> Order {
     goods: amount_in(@buyer_currency, @goods, "goods"),
     shipping: amount_in(@buyer_currency, @shipping, "shipping"),
     kept_fees: amount_in(@seller_currency, @kept_fees, "kept_fees"),
+    return_fee: amount_in(@buyer_currency, @return_fee, "return_fee"),
     rate: @buyer_currency.rate_to(@seller_currency, @rate),
     commission: @commission_percent.units,
   }
@@ -254,6 +257,7 @@ spec fn Entry.has_allowed_places(self) -> Bool {
   @buyer_currency.is_whole(@goods)
     and @buyer_currency.is_whole(@shipping)
     and @seller_currency.is_whole(@kept_fees)
+    and @buyer_currency.is_whole(@return_fee)
     and every piece in @refund { @buyer_currency.is_whole(piece) }
     and every payment in @paid {
       is_payable(@buyer_currency, payment.to_buyer)

@@ -144,6 +144,27 @@ test "a correction of either sign has the limit that any amount has" {
   }
 }
 
+fn return_fee_of(written: Str) -> Amount {
+  parse_with(entry_json, entry_with(`"return_fee": ` + written))[0].refund.sale.terms.return_fee
+}
+
+test "a return fee is in the buyer's currency, and is 0 if it's left out" {
+  expect parse(valid)[0].refund.sale.terms.return_fee == 0 and return_fee_of("0.755") == 755
+  expect return_fee_of("922337203685477.580") == 922_337_203_685_477_580
+}
+
+test "a return fee is refused as shipping is" {
+  expect return_fee_of("0.7555") fails BadOrder {
+    problem: :too_many_places("return_fee", "KWD"),
+    ..,
+  }
+
+  expect return_fee_of(each("-0.001", "null", "922337203685477.581")) fails json.Error {
+    path: "orders[0].return_fee",
+    ..,
+  }
+}
+
 test "an order that can't be right is refused" {
   expect parse_with("[2,", "[12.341,") fails BadOrder { id: "A", problem: :exceeds_goods }
   expect parse_with("[2,", "[0,") fails BadOrder { id: "A", problem: :empty_piece }
