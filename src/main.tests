@@ -578,6 +578,107 @@ test "a return fee has to fit the buyer's currency" with scenarios {
   })
 }
 
+test "settle shows a return fee in a column of its own" with scenarios {
+  expected = """
+    Order A-1001: 30.00 of 30.00 USD refunded, at 0.9137 EUR per USD
+    piece  goods  shipping  return fee  to buyer  converted  commission  from seller
+             USD       USD         USD       USD        EUR         EUR          EUR
+    1      10.00      0.00        4.50      5.50       9.14        0.91         8.23
+    2      10.00      0.00        0.00     10.00       9.13        0.92         8.21
+    3      10.00      5.00        0.00     15.00      13.71        0.91        12.80
+    total  30.00      5.00        4.50     30.50      31.98        2.74        29.24
+    The seller was paid 28.94 EUR, and is left with -0.30.
+    The marketplace keeps 0.00 of commission and 0.30 of other fees.
+
+    """
+
+  orders = [thirds_entry([ada, label_fee])]
+  with_tool(() => {
+    expect settle_under_full_refund(orders) == CommandResult { stdout: expected }
+  })
+}
+
+test "the return fee is in the buyer's currency, and has no commission" with scenarios {
+  expected = """
+    Order C-3003: 8.228 of 12.345 KWD refunded, at 3.2573 USD per KWD
+    piece  goods  shipping  return fee  to buyer  converted  commission  from seller
+             KWD       KWD         KWD       KWD        USD         USD          USD
+    1      4.114     1.500       0.755     4.859      18.29        1.07        17.22
+    2      4.114     0.000       0.000     4.114      13.40        1.07        12.33
+    total  8.228     1.500       0.755     8.973      31.69        2.14        29.55
+    The seller was paid 41.58 USD, and is left with 12.03.
+    The marketplace keeps 1.08 of commission and 0.30 of other fees.
+
+    Order Y-4004: 4000 of 8000 JPY refunded, at 1 JPY per JPY
+    piece  goods  shipping  return fee  to buyer  converted  commission  from seller
+             JPY       JPY         JPY       JPY        JPY         JPY          JPY
+    1       4000       600         700      3900       4600         500         4100
+    total   4000       600         700      3900       4600         500         4100
+    The seller was paid 7600 JPY, and is left with 3500.
+    The marketplace keeps 500 of commission and 0 of other fees.
+
+    """
+
+  dinars = `{"id": "C-3003", "buyer_currency": "KWD", "seller_currency": "USD", "rate": 3.2573, `
+    + `"goods": 12.345, "shipping": 1.500, "commission_percent": 8, "kept_fees": 0.30, `
+    + `"return_fee": 0.755, "refund_shipping": "any_refund", "refund": [4.114, 4.114], `
+    + paid([("4.859", "17.22")])
+    + "}"
+  orders = [dinars, half_yen_entry("700")]
+  with_tool(() => {
+    expect settle_under_full_refund(orders) == CommandResult { stdout: expected }
+  })
+}
+
+test "a return fee of zero has no column, and none is taken without a piece" with scenarios {
+  expected = """
+    Order A-1002: 10.00 of 30.00 USD refunded, at 0.9137 EUR per USD
+    piece  goods  shipping  to buyer  converted  commission  from seller
+             USD       USD       USD        EUR         EUR          EUR
+    1      10.00      0.00     10.00       9.14        0.91         8.23
+    total  10.00      0.00     10.00       9.14        0.91         8.23
+    The seller was paid 28.94 EUR, and is left with 20.71.
+    The marketplace keeps 1.83 of commission and 0.30 of other fees.
+
+    Order A-1003: 0.00 of 30.00 USD refunded, at 0.9137 EUR per USD
+    piece  goods  shipping  return fee  to buyer  converted  commission  from seller
+             USD       USD         USD       USD        EUR         EUR          EUR
+    total   0.00      0.00        0.00      0.00       0.00        0.00         0.00
+    The seller was paid 28.94 EUR, and is left with 28.94.
+    The marketplace keeps 2.74 of commission and 0.30 of other fees.
+
+    """
+
+  orders = [
+    with_id(euro_entry("10.00", [ada, `"return_fee": 0`]), "A-1002"),
+    with_id(euro_entry("", [ada, label_fee]), "A-1003"),
+  ]
+
+  with_tool(() => {
+    expect settle_under_full_refund(orders) == CommandResult { stdout: expected }
+  })
+}
+
+test "settle shows what each piece takes of a return fee that's more than the first"
+    with scenarios {
+  expected = """
+    Order A-1001: 13.00 of 30.00 USD refunded, at 0.9137 EUR per USD
+    piece  goods  shipping  return fee  to buyer  converted  commission  from seller
+             USD       USD         USD       USD        EUR         EUR          EUR
+    1       3.00      0.00        3.00      0.00       2.74        0.27         2.47
+    2      10.00      0.00        1.50      8.50       9.14        0.92         8.22
+    total  13.00      0.00        4.50      8.50      11.88        1.19        10.69
+    The seller was paid 28.94 EUR, and is left with 18.25.
+    The marketplace keeps 1.55 of commission and 0.30 of other fees.
+
+    """
+
+  orders = [euro_entry("3.00, 10.00", [label_fee, paid([("0.00", "2.47")])])]
+  with_tool(() => {
+    expect settle_under_full_refund(orders) == CommandResult { stdout: expected }
+  })
+}
+
 test "bad input prints only a message" with scenarios {
   with_tool(() => {
     expect run_command("audit --tries 0").exit_code == 2

@@ -13,22 +13,31 @@ pub fn heading(order: Order) -> Text {
   "Order {id}: {refunded} of {goods} {order.buyer} refunded, at {rate} {order.seller} per {order.buyer}\n"
 }
 
+// Only an order with a return fee shows this column.
+const return_fee_column = 3
+
 pub fn text(order: Order) -> Text {
   // No statement contradicts what has been paid, or its later pieces could pay something twice.
   proved require all_agree(order, order.refund.reversals())
 
   (buyer, seller) = (order.buyer.code, order.seller.code)
   var rows: List<List<Text>> = [
-    ["piece", "goods", "shipping", "to buyer", "converted", "commission", "from seller"],
-    ["", buyer, buyer, buyer, seller, seller, seller],
+    [
+      "piece", "goods", "shipping", "return fee", "to buyer", "converted", "commission",
+      "from seller",
+    ],
+    ["", buyer, buyer, buyer, buyer, seller, seller, seller],
   ]
 
   for at, reversal in order.refund.reversals() { rows.push(row(order, "{at + 1}", reversal)) }
   total = order.refund.at_once()
   rows.push(row(order, "total", total))
+  if order.refund.sale.terms.return_fee == 0 {
+    for edit cells in rows { _ = cells.remove(return_fee_column) }
+  }
 
   heading(order)
-    + unicode.format_table(rows, [:left, :right, :right, :right, :right, :right, :right])
+    + unicode.format_table(rows, [:left, :right, :right, :right, :right, :right, :right, :right])
     + balance(order, total)
 }
 
@@ -37,6 +46,7 @@ fn row(order: Order, label: Str, reversal: Reversal) -> List<Text> {
     label,
     order.buyer.format(reversal.goods),
     order.buyer.format(reversal.shipping),
+    order.buyer.format(reversal.return_fee),
     order.buyer.format(reversal.to_buyer()),
     order.seller.format(reversal.seller_goods + reversal.seller_shipping),
     order.seller.format(reversal.commission),
