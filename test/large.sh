@@ -1,7 +1,8 @@
 #!/bin/sh
 # Runs the largest amount that can be read, the longest splits, and a refund in 100,000 pieces,
 # through settle and audit. Then it settles those pieces again, as paid, and reconciles them as the
-# old function paid them. Last, it reconciles totals that don't fit 64 bits.
+# old function paid them. It takes the largest return fee off them too. Last, it reconciles totals
+# that don't fit 64 bits.
 set -eu
 
 # Takes the goods and the pieces.
@@ -58,6 +59,14 @@ order,seller,entry,to_buyer,buyer_currency,from_seller,seller_currency,overpaid
 A,,100000,1000.01,USD,913.71,EUR,0.00
 A,,correction,0.00,USD,-177.67,EUR,0.00
 END
+
+# The fee takes all that each piece gives the buyer, and the seller pays the same.
+sed 's/"refund":/"return_fee": 922337203685477.58, &/' in > with_fee
+mv with_fee in
+run_both --max-pieces 100000 --tries 100
+grep -qF 'seller loses 177.67 EUR, buyer gains 2000.00 USD' out
+"$PROGRAM" reconcile in > out
+[ "$(grep -c '^A,,[0-9]*,0.00,USD,' out)" = 100000 ]
 
 # Each piece is too large for the old function, and comes to 9 * 10^18 yen.
 fields='"buyer_currency": "USD", "seller_currency": "JPY", "rate": 10000, "commission_percent": 0,

@@ -34,6 +34,8 @@ def make_order(rng, buyer, seller, most_pieces, largest_piece):
     unit = 10 ** PLACES[buyer]
     pieces = [rng.randint(1, largest_piece) for _ in range(rng.randint(1, most_pieces))]
     own = {"refund_shipping": rng.choice(CONDITIONS)[0]} if rng.random() < 0.25 else {}
+    if rng.random() < 0.5:
+        own["return_fee"] = rng.choice([0, pieces[0], *rng.sample(range(2 * largest_piece), 4)]) / unit
     return own | {
         "id": buyer + seller,
         "buyer_currency": buyer,
@@ -48,13 +50,23 @@ def make_order(rng, buyer, seller, most_pieces, largest_piece):
 
 
 def at_once(order, needed, refunded):
-    """The columns of a statement, for a refund in one piece."""
+    """The columns of a statement, for a refund in one piece, before any return fee."""
     places, rate = PLACES[order["seller_currency"]], exact(order["rate"])
     shipping = exact(order["shipping"]) if refunded >= needed * exact(order["goods"]) else 0
     goods = rounded(refunded * rate, places)
     converted = goods + rounded(shipping * rate, places)
     commission = rounded(goods * exact(order["commission_percent"]) / 100, places)
     return [refunded, shipping, refunded + shipping, converted, commission, converted - commission]
+
+
+def fees_taken(order, needed, pieces):
+    """The return fee comes off the first piece. What would charge the buyer waits for the next."""
+    taken, waiting, given = [], exact(order.get("return_fee", 0)), 0
+    for refunded in itertools.accumulate(pieces):
+        gives = at_once(order, needed, refunded)[2] - given
+        taken.append(min(waiting, gives))
+        waiting, given = waiting - taken[-1], given + gives
+    return taken
 
 
 def old_harms(order, needed, pieces):
@@ -70,7 +82,7 @@ def old_harms(order, needed, pieces):
 
     _, shipping_owed, to_buyer, _, _, from_seller = at_once(order, needed, sum(pieces))
     seller = from_seller - (sum(converted) + rounded(shipped * rate, 2) - commission)
-    buyer = sum(seen) + shipped - to_buyer
+    buyer = sum(seen) + shipped - (to_buyer - sum(fees_taken(order, needed, pieces)))
     return {
         "seller gains": seller,
         "seller loses": -seller,
@@ -113,6 +125,14 @@ def check_heading(order, text):
 def check_statement(order, needed, text):
     *rows, total = [[exact(cell) for cell in line.split()[1:]] for line in text.splitlines()[3:-2]]
     assert [row[0] for row in rows] == [exact(piece) for piece in order["refund"]], text
+    has_fee = order.get("return_fee", 0) > 0
+    assert ("return fee" in text) == has_fee, text
+    if has_fee:
+        fees = fees_taken(order, needed, [row[0] for row in rows])
+        for row, fee in zip([*rows, total], [*fees, sum(fees)]):
+            assert row.pop(2) == fee and row[2] >= 0, text
+            row[2] += fee  # With the fee put back, the statement is that of an order with none.
+
     for count in range(1, len(rows) + 1):
         sums = [sum(column) for column in zip(*rows[:count])]
         assert sums == at_once(order, needed, sums[0]), text
@@ -131,7 +151,7 @@ def check_outcomes(order, needed, text):
     pieces = [exact(piece) for piece in order["refund"]]
     _, new, whole, given, *_ = text.splitlines()
     owed = at_once(order, needed, sum(pieces))
-    assert numbers(new) == [owed[2], owed[5]], text
+    assert numbers(new) == [owed[2] - sum(fees_taken(order, needed, pieces)), owed[5]], text
     for line, split in [(whole, [sum(pieces)]), (given, pieces)]:
         listed = re.findall(r"([a-z][a-z -]*) ([\d.]+) ([A-Z]{3})", line)
         sizes = {harm: exact(size) for harm, size, _ in listed}
@@ -188,11 +208,12 @@ def check_threshold(order, needed, text, findings):
 
 def payments(order, needed):
     """What each piece comes to for the buyer and the seller."""
-    totals = [(0, 0)]
-    for refunded in itertools.accumulate(map(exact, order["refund"])):
+    totals, pieces = [(0, 0)], [exact(piece) for piece in order["refund"]]
+    for refunded in itertools.accumulate(pieces):
         owed = at_once(order, needed, refunded)
         totals.append((owed[2], owed[5]))
-    return [(b[0] - a[0], b[1] - a[1]) for a, b in itertools.pairwise(totals)]
+    steps = zip(itertools.pairwise(totals), fees_taken(order, needed, pieces))
+    return [(b[0] - a[0] - fee, b[1] - a[1]) for (a, b), fee in steps]
 
 
 def shown(amount, code):
@@ -228,6 +249,7 @@ def edited(rng, order):
         {"refund_shipping": rng.choice(CONDITIONS)[0]},
         {"refund": order["refund"][::-1]},
         {"shipping": 0},
+        {"return_fee": 1},
         {"commission_percent": 10},
         {"rate": 1},
     ]
