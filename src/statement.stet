@@ -13,8 +13,10 @@ pub fn heading(order: Order) -> Text {
   "Order {id}: {refunded} of {goods} {order.buyer} refunded, at {rate} {order.seller} per {order.buyer}\n"
 }
 
-// Only an order with a return fee shows this column.
+// Only an order with a return fee has this column, which comes after the shipping.
 const return_fee_column = 3
+
+fn has_return_fee(order: Order) -> Bool { order.refund.sale.terms.return_fee > 0 }
 
 pub fn text(order: Order) -> Text {
   // No statement contradicts what has been paid, or its later pieces could pay something twice.
@@ -22,19 +24,18 @@ pub fn text(order: Order) -> Text {
 
   (buyer, seller) = (order.buyer.code, order.seller.code)
   var rows: List<List<Text>> = [
-    [
-      "piece", "goods", "shipping", "return fee", "to buyer", "converted", "commission",
-      "from seller",
-    ],
-    ["", buyer, buyer, buyer, buyer, seller, seller, seller],
+    ["piece", "goods", "shipping", "to buyer", "converted", "commission", "from seller"],
+    ["", buyer, buyer, buyer, seller, seller, seller],
   ]
+
+  if has_return_fee(order) {
+    rows[0].insert(return_fee_column, "return fee")
+    rows[1].insert(return_fee_column, buyer)
+  }
 
   for at, reversal in order.refund.reversals() { rows.push(row(order, "{at + 1}", reversal)) }
   total = order.refund.at_once()
   rows.push(row(order, "total", total))
-  if order.refund.sale.terms.return_fee == 0 {
-    for edit cells in rows { _ = cells.remove(return_fee_column) }
-  }
 
   heading(order)
     + unicode.format_table(rows, [:left, :right, :right, :right, :right, :right, :right, :right])
@@ -42,16 +43,21 @@ pub fn text(order: Order) -> Text {
 }
 
 fn row(order: Order, label: Str, reversal: Reversal) -> List<Text> {
-  [
+  var cells: List<Text> = [
     label,
     order.buyer.format(reversal.goods),
     order.buyer.format(reversal.shipping),
-    order.buyer.format(reversal.return_fee),
     order.buyer.format(reversal.to_buyer()),
     order.seller.format(reversal.seller_goods + reversal.seller_shipping),
     order.seller.format(reversal.commission),
     order.seller.format(reversal.from_seller()),
   ]
+
+  if has_return_fee(order) {
+    cells.insert(return_fee_column, order.buyer.format(reversal.return_fee))
+  }
+
+  cells
 }
 
 fn balance(order: Order, total: Reversal) -> Text {
