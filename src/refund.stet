@@ -3,7 +3,7 @@
 import ./entitlement { Reversal, entitlement }
 import ./policy { ShippingCondition, allows_shipping }
 import ./ratio { Amount, Ratio }
-import ./sale { Sale, is_converted }
+import ./sale { Sale, Terms, is_converted }
 
 // A refund of some or all of a sale's goods, in the pieces that it's paid in.
 pub type Refund {
@@ -52,6 +52,11 @@ pub fn Refund.reversals(self) -> List<Reversal> {
     adds_up_to(result[..count], entitlement(@sale, @condition, @pieces[..count].sum()))
   }
 
+  // Each piece depends only on its own goods and on the total before it.
+  claim every at, reversal in result {
+    reversal == reverse_between(@sale, @condition, @pieces[..at].sum(), @pieces[..at + 1].sum())
+  }
+
   // No fee is returned beyond what was charged, and the buyer gets no more than they paid.
   claim result.sum(reversal => reversal.commission) <= @sale.commission
   claim result.sum(reversal => reversal.goods) <= @sale.terms.goods
@@ -74,6 +79,21 @@ pub fn Refund.reversals(self) -> List<Reversal> {
       reversal.shipping == 0 and reversal.seller_shipping == 0
     }
   }
+
+  // The return fee is never taken more than once, and no piece takes any if there's none.
+  spec fee = @sale.terms.return_fee
+  claim result.sum(reversal => reversal.return_fee) <= fee
+  claim every reversal in result { reversal.return_fee <= fee }
+
+  // If the first piece covers the fee, it has all of it, and no other has any.
+  claim if result.size > 0 and result[0].goods + result[0].shipping >= fee {
+    every at, reversal in result {
+      reversal.return_fee == if at == 0 { fee } else { 0 }
+    }
+  }
+
+  // No piece charges the buyer.
+  claim every reversal in result { reversal.to_buyer() >= 0 }
 
   // No piece pays the seller.
   claim every reversal in result { reversal.commission <= reversal.seller_goods }
@@ -111,6 +131,32 @@ pub proof fn paid_pieces_never_change(earlier: Refund, later: Refund) {
   claim earlier.reversals().is_prefix_of(later.reversals())
 }
 
+// A return fee changes nothing but what the buyer gets: not the shipping, the commission, or what
+// the seller pays or is left with.
+pub proof fn return_fee_only_affects_the_buyer(with_fee: Refund, without: Refund) {
+  require without.sale.terms == Terms { ..with_fee.sale.terms, return_fee: 0 }
+  require without.condition == with_fee.condition and without.pieces == with_fee.pieces
+
+  claim without.sale.payout() == with_fee.sale.payout()
+  claim without.at_once() == Reversal { ..with_fee.at_once(), return_fee: 0 }
+  claim every at, piece in with_fee.reversals() {
+    without.reversals()[at] == Reversal { ..piece, return_fee: 0 }
+  }
+
+  // Only one number is nearest, so the same terms convert to the same amounts.
+  (sale, other) = (with_fee.sale, without.sale)
+  converts_one_way(sale.terms.rate, sale.terms.goods, sale.seller_goods, other.seller_goods)
+  converts_one_way(
+    sale.terms.rate, sale.terms.shipping, sale.seller_shipping, other.seller_shipping,
+  )
+}
+
+proof fn converts_one_way(rate: Ratio, amount: Int, first: Int, second: Int) {
+  require is_converted(first, amount, rate) and is_converted(second, amount, rate)
+
+  claim first == second
+}
+
 pub spec fn is_first_to_allow_shipping(refund: Refund, at: Int) -> Bool {
   goods = refund.sale.terms.goods
   0 <= at < refund.pieces.size
@@ -136,6 +182,7 @@ fn reverse_between(sale: Sale, condition: ShippingCondition, from: Amount, to: A
   // No entitlement shrinks as more is refunded, so each difference is an Amount.
   claim never panics
   claim result.commission <= result.seller_goods
+  claim result.to_buyer() >= 0
   claim if sale.terms.rate.numerator == sale.terms.rate.denominator {
     result.seller_goods == result.goods and result.seller_shipping == result.shipping
   }
