@@ -679,6 +679,84 @@ test "settle shows what each piece takes of a return fee that's more than the fi
   })
 }
 
+// The sample, once the old function has paid all of it.
+fn corrected_entry(booked: [(Str, Str)], more: [Text] = []) -> Text {
+  thirds_entry([ada, old_thirds([("15.00", "12.80")]), corrections(booked)] + more)
+}
+
+test "reconcile refuses corrections that take back more than was paid" with scenarios {
+  with_tool(() => {
+    input = input_of("full_refund", [corrected_entry([("-450", "-0.02")], [label_fee])])
+    expect run_command(each("reconcile", "reconcile --totals"), input: input)
+      == refusal("order A-1001: corrections of -450.00 USD are too large")
+    expect reconcile_under_full_refund([corrected_entry([("-35.01", "0")])])
+      == refusal("order A-1001: corrections of -35.01 USD are too large")
+    expect reconcile_under_full_refund([corrected_entry([("0", "-29.27")])])
+      == refusal("order A-1001: corrections of -29.27 EUR are too large")
+  })
+}
+
+test "reconcile refuses corrections that add more than the sale" with scenarios {
+  with_tool(() => {
+    expect totals_under_full_refund([corrected_entry([("0.00", "31.98"), ("0.00", "0.01")])])
+      == refusal("order A-1001: corrections of 31.99 EUR are too large")
+    expect reconcile_under_full_refund([corrected_entry([("35.01", "0")])])
+      == refusal("order A-1001: corrections of 35.01 USD are too large")
+  })
+}
+
+test "corrections can reach either limit, and only their total counts" with scenarios {
+  orders = [
+    corrected_entry([("-35.00", "-29.26")]),
+    with_id(corrected_entry([("35.00", "31.98")]), "A-1002"),
+    with_id(corrected_entry([("-450", "-0.02"), ("450", "0.00")], [label_fee]), "A-1003"),
+    with_id(euro_entry("30.00", [ada, `"return_fee": 35.00`]), "A-1004"),
+  ]
+
+  with_tool(() => {
+    expect reconcile_under_full_refund(orders) == sheet_of([
+      "A-1001,Ada,correction,35.00,USD,29.24,EUR,0.00",
+      "A-1002,Ada,correction,0.00,USD,-32.00,EUR,35.00",
+      "A-1003,Ada,correction,0.00,USD,0.00,EUR,4.50",
+      "A-1004,Ada,1,0.00,USD,29.24,EUR,0.00",
+    ])
+  })
+}
+
+test "corrections can take back the total of paid as it's rounded" with scenarios {
+  // The old function took 3910.50 JPY.
+  with_tool(() => {
+    expect reconcile_under_full_refund([old_yen_entry([corrections([("0", "-3911")])])])
+      == sheet_of(["B-2002,,correction,0.00,USD,3910,JPY,0.00"])
+    expect reconcile_under_full_refund([old_yen_entry([corrections([("0", "-3912")])])])
+      == refusal("order B-2002: corrections of -3912 JPY are too large")
+  })
+}
+
+test "the first corrections that are too large are reported, after any other fault" with scenarios {
+  both_sides = corrected_entry([("36", "-30")])
+  sellers_side = with_id(corrected_entry([("0", "32")]), "A-1002")
+  with_tool(() => {
+    expect reconcile_under_full_refund([both_sides, sellers_side])
+      == refusal("order A-1001: corrections of 36.00 USD are too large")
+    expect reconcile_under_full_refund([sellers_side, both_sides])
+      == refusal("order A-1002: corrections of 32.00 EUR are too large")
+    expect reconcile_under_full_refund([both_sides, with_id(euro_entry("0", []), "A-1002")])
+      == refusal("order A-1002: a piece of the refund is zero")
+    expect reconcile_under_full_refund([both_sides, yen_entry([("20", "2615")])]) == refusal(
+      "order B-2002: piece 1 was paid as 20.00 USD and 2615 JPY, but comes to 20.00 USD and 2614 JPY"
+    )
+  })
+}
+
+test "settle and audit don't check the size of corrections" with scenarios {
+  input = input_of("full_refund", [thirds_entry([corrections([("-450", "450")])])])
+  command = each("settle", "audit --tries 9")
+  with_tool(() => {
+    expect run_command(command, input: input) == run_command(command, input: thirds)
+  })
+}
+
 test "bad input prints only a message" with scenarios {
   with_tool(() => {
     expect run_command("audit --tries 0").exit_code == 2
