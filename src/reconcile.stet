@@ -99,6 +99,13 @@ fn total(amounts: [Int]) -> i128 {
 
 fn Row.is_zero(self) -> Bool { @to_buyer == 0 and @from_seller == 0 and @overpaid == 0 }
 
+// Whether the order's rows give the buyer, and take from the seller, no more than its whole refund.
+pub spec fn stays_within_refund(order: Order) -> Bool {
+  whole = order.refund.at_once()
+  rows(order).sum(row => row.to_buyer) <= whole.to_buyer()
+    and rows(order).sum(row => row.from_seller) <= whole.from_seller()
+}
+
 spec fn Row.is_for(self, piece: Reversal, number: Int) -> Bool {
   @entry is :piece(shown)
     and shown == number

@@ -1,9 +1,12 @@
 // What `reconcile` prints: CSV for the payouts team.
 import ./orders { Order }
-import ./reconcile { Row }
+import ./reconcile { Row, stays_within_refund }
 import ./totals { Total }
 
 pub fn of_rows(orders: [Order]) -> Text {
+  // Whatever was recorded, nobody is told to move more than a whole refund.
+  proved require every order in orders { stays_within_refund(order) }
+
   var sheet = "order,seller,entry,to_buyer,buyer_currency,from_seller,seller_currency,overpaid\n"
   for order in orders {
     for row in reconcile.rows(order) { sheet.add(row_line(order, row)) }
@@ -25,6 +28,8 @@ fn row_line(order: Order, row: Row) -> Text {
 }
 
 pub fn of_totals(orders: [Order]) -> Text {
+  proved require every order in orders { stays_within_refund(order) }
+
   "seller,currency,pieces,corrections,from_seller\n" + totals.of(orders).map(total_line).join("")
 }
 
