@@ -15,13 +15,14 @@
 9. Each order is settled and audited under its own condition if it has one, and otherwise under the file's.
 10. `settle` never prints a statement that disagrees with a payment in `paid`, and never refuses an input for payments that all agree.
 11. With one currency on both sides, the buyer gets exactly what the seller and the marketplace pay. What the marketplace pays is the commission that it returns, less the return fee that it takes.
-12. `reconcile` prints nothing unless each entry in `paid` is, in both amounts, either what its piece comes to or what the old function books for it, and it never refuses payments that all are.
+12. `reconcile` prints nothing unless each entry in `paid` is, in both amounts, either what its piece comes to or what the old function books for it, and it never refuses an input for payments that all are.
 13. Whichever function paid which pieces, an order's rows bring the seller to exactly the total of one refund, and the buyer to that plus `overpaid`, apart from at most half a smallest unit that the old function booked.
 14. Once the rows are recorded, a second run has nothing to pay.
 15. An order's rows never add up to a charge on the buyer.
 16. A return fee is taken only once for an order. All of it comes off the first piece, if that piece gives the buyer as much.
 17. A return fee never changes what the seller pays or is left with.
-18. An order with no return fee gets just the answers that it got before there were any.
+18. Apart from the limits on corrections, an order with no return fee gets just the answers that it got before there were any fees.
+19. An order's rows never give the buyer, or take from the seller, more than its whole refund comes to, whatever is in `corrections`.
 
 ## Other rules
 - A refund is converted at the sale's rate, never at a later one.

@@ -11,6 +11,7 @@ import ./audit { Audit }
 import ./old_refund { OldRefund }
 import ./orders { Order }
 import ./payments
+import ./reconcile
 import ./report
 import ./sheet
 import ./splits { Count, PieceCount, Search }
@@ -95,6 +96,10 @@ fn run_reconcile(file: cli.File?, options: ReconcileOptions) -> u8 {
   all_orders = read_orders(file)
   payments.check_allowing_old(all_orders) catch mismatch {
     fail Failure.bad_input(mismatch.message())
+  }
+
+  reconcile.check_corrections(all_orders) catch refused {
+    fail Failure.bad_input(refused.message())
   }
 
   print(if options.totals { sheet.of_totals(all_orders) } else { sheet.of_rows(all_orders) })

@@ -76,16 +76,66 @@ fn correction_row(order: Order, due: [Row]) -> Row {
   due_to_buyer = total(due.map(row => Int(row.to_buyer)))
   owed_to_buyer = whole.to_buyer()
     - due_to_buyer
-    - order.buyer.nearest(total(order.paid.map(payment => payment.to_buyer.units)))
+    - paid_to_buyer(order)
     - total(order.corrections.map(booked => booked.to_buyer))
   from_seller = whole.from_seller()
     - total(due.map(row => Int(row.from_seller)))
-    - order.seller.nearest(total(order.paid.map(payment => payment.from_seller.units)))
+    - paid_by_seller(order)
     - total(order.corrections.map(booked => booked.from_seller))
 
   // A buyer can't be charged, so no more is taken back than the due pieces give them.
   to_buyer = max(owed_to_buyer, -due_to_buyer)
   Row { entry: :correction, to_buyer, from_seller, overpaid: to_buyer - owed_to_buyer }
+}
+
+// One side of an order's corrections adds up to `total`, in this currency's smallest unit.
+pub data TooLarge { id: Text, currency: Currency, total: i128 }
+
+// Fails for the first order whose corrections can't be right, buyer's side first.
+pub fn check_corrections(orders: [Order]) {
+  claim succeeds == every order in orders { fits_buyer(order) and fits_seller(order) }
+  claim if succeeds {
+    every order in orders { stays_within_refund(order) }
+  }
+
+  claim if fails refused {
+    any at, order in orders {
+      refused.is_first_of(order)
+        and every earlier in orders[..at] { fits_buyer(earlier) and fits_seller(earlier) }
+    }
+  }
+
+  for order in orders { check_order(order) }
+}
+
+fn check_order(order: Order) {
+  claim never panics
+  claim succeeds == (fits_buyer(order) and fits_seller(order))
+  claim if succeeds { stays_within_refund(order) }
+  claim if fails refused { refused.is_first_of(order) }
+
+  sale = order.refund.sale
+  to_buyer = total(order.corrections.map(booked => booked.to_buyer))
+  if not (-paid_to_buyer(order) <= to_buyer <= sale.terms.goods + sale.terms.shipping) {
+    fail TooLarge { id: order.id, currency: order.buyer, total: to_buyer }
+  }
+
+  from_seller = total(order.corrections.map(booked => booked.from_seller))
+  if not (-paid_by_seller(order) <= from_seller <= sale.seller_goods + sale.seller_shipping) {
+    fail TooLarge { id: order.id, currency: order.seller, total: from_seller }
+  }
+}
+
+pub fn TooLarge.message(self) -> Text {
+  "order {@id}: corrections of {@currency.format(@total)} {@currency} are too large"
+}
+
+fn paid_to_buyer(order: Order) -> i128 {
+  order.buyer.nearest(total(order.paid.map(payment => payment.to_buyer.units)))
+}
+
+fn paid_by_seller(order: Order) -> i128 {
+  order.seller.nearest(total(order.paid.map(payment => payment.from_seller.units)))
 }
 
 fn total(amounts: [Int]) -> i128 {
@@ -104,6 +154,32 @@ pub spec fn stays_within_refund(order: Order) -> Bool {
   whole = order.refund.at_once()
   rows(order).sum(row => row.to_buyer) <= whole.to_buyer()
     and rows(order).sum(row => row.from_seller) <= whole.from_seller()
+}
+
+// Whether the buyer's corrections take back no more than was paid, and add no more than the sale.
+spec fn fits_buyer(order: Order) -> Bool {
+  terms = order.refund.sale.terms
+  given_so_far(order) >= 0
+    and order.corrections.sum(booked => booked.to_buyer) <= terms.goods + terms.shipping
+}
+
+spec fn fits_seller(order: Order) -> Bool {
+  sale = order.refund.sale
+  taken_so_far(order) >= 0
+    and order.corrections.sum(booked => booked.from_seller)
+      <= sale.seller_goods + sale.seller_shipping
+}
+
+// Whether this is the first of the order's sides that doesn't fit.
+spec fn TooLarge.is_first_of(self, order: Order) -> Bool {
+  @id == order.id
+    and if fits_buyer(order) {
+      not fits_seller(order)
+        and @currency == order.seller
+        and @total == order.corrections.sum(booked => booked.from_seller)
+    } else {
+      @currency == order.buyer and @total == order.corrections.sum(booked => booked.to_buyer)
+    }
 }
 
 spec fn Row.is_for(self, piece: Reversal, number: Int) -> Bool {
@@ -138,6 +214,15 @@ pub proof fn second_run_has_nothing_to_pay(first: Order, second: Order) {
 
   claim every row in rows(second) { row.to_buyer == 0 and row.from_seller == 0 }
   claim rows(second).sum(row => row.overpaid) == rows(first).sum(row => row.overpaid)
+
+  recording_adds_the_rows(first, second, rows(first))
+}
+
+// Recording an order's rows never makes its corrections too large.
+pub proof fn recorded_corrections_are_accepted(first: Order, second: Order) {
+  require fits_buyer(first) and fits_seller(first) and records(second, first, rows(first))
+
+  claim fits_buyer(second) and fits_seller(second)
 
   recording_adds_the_rows(first, second, rows(first))
 }

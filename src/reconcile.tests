@@ -102,9 +102,11 @@ test "rounds of paying and recording end at the totals of one refund" (
     }
 
     payments.check_allowing_old([order])
+    check_corrections([order])
   }
 
   order.record(rows(order))
+  check_corrections([order])
   last_rows = rows(order)
   expect last_rows.all(row => row.to_buyer == 0 and row.from_seller == 0)
 

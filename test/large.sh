@@ -70,7 +70,7 @@ grep -qF 'seller loses 177.67 EUR, buyer gains 2000.00 USD' out
 
 # Each piece is too large for the old function, and comes to 9 * 10^18 yen.
 fields='"buyer_currency": "USD", "seller_currency": "JPY", "rate": 10000, "commission_percent": 0,
-  "goods": 9e14, "refund": [9e14], "corrections": [{"to_buyer": 0, "from_seller": -9e14}]'
+  "goods": 9e14, "refund": [9e14], "corrections": [{"to_buyer": 0, "from_seller": 9e14}]'
 {
   echo '{"policy": {"refund_shipping": "never"}, "orders": ['
   seq 20000 | sed "s/.*/{\"id\": \"&\", $(echo $fields)}/" | paste -sd, -
@@ -78,5 +78,5 @@ fields='"buyer_currency": "USD", "seller_currency": "JPY", "rate": 10000, "commi
 } | "$PROGRAM" reconcile --totals > out
 cmp out - <<END
 seller,currency,pieces,corrections,from_seller
-,JPY,180000000000000000000000,18000000000000000000,180018000000000000000000
+,JPY,180000000000000000000000,-18000000000000000000,179982000000000000000000
 END

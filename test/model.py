@@ -297,16 +297,52 @@ def partly_paid(rng, order, condition):
     """Has either function pay each of the first pieces, and books some arbitrary corrections."""
     needed = share_needed(order, condition)
     paid = [rng.choice(both) for both in zip(payments(order, needed), old_payments(order, needed))]
-    units = [10 ** PLACES[order[side]] for side in ["buyer_currency", "seller_currency"]]
+    units = [10**places for places in places_of(order)]
+    order = order | {
+        "seller": rng.choice(["", "Ada", "ada", "Ada B", 'Sato, "Ken"', "a\nb", "\uff21", "\U0001f600"]),
+        "paid": as_json(paid[: rng.randint(0, len(paid))]),
+    }
     corrections = [
         [Fraction(rng.randint(-3000, 3000), unit) for unit in units]
         for _ in range(rng.choice([0, 0, 0, 1, 7]))
     ]
-    return order | {
-        "seller": rng.choice(["", "Ada", "ada", "Ada B", 'Sato, "Ken"', "a\nb", "\uff21", "\U0001f600"]),
-        "paid": as_json(paid[: rng.randint(0, len(paid))]),
-        "corrections": as_json(corrections),
-    }
+    if corrections:
+        # The last one brings each side to one of its limits, or to somewhere between them.
+        for side, (least, most) in enumerate(correction_limits(order)):
+            between = rounded(least + (most - least) * exact(rng.random()), places_of(order)[side])
+            total = rng.choice([least, most, between, between])
+            corrections[-1][side] += total - sum(booked[side] for booked in corrections)
+    return order | {"corrections": as_json(corrections)}
+
+
+def places_of(order):
+    return PLACES[order["buyer_currency"]], PLACES[order["seller_currency"]]
+
+
+def correction_limits(order):
+    """The least and the most that corrections can add up to, for the buyer and for the seller."""
+    sale = at_once(order, 0, exact(order["goods"]))[2:4]
+    return [
+        (-rounded(sum(payment[side] for payment in from_json(order["paid"])), places), sale[side])
+        for side, places in enumerate(places_of(order))
+    ]
+
+
+def correction_refusals(order):
+    codes = order["buyer_currency"], order["seller_currency"]
+    totals = [sum(booked[side] for booked in from_json(order["corrections"])) for side in (0, 1)]
+    return [
+        f"refunds: order {order['id']}: corrections of {shown(total, code)} {code} are too large\n"
+        for total, code, (least, most) in zip(totals, codes, correction_limits(order))
+        if not least <= total <= most
+    ]
+
+
+def mistyped(rng, order):
+    """Books one more correction, of a smallest unit or of thousands."""
+    size = rng.choice([1, 3000])
+    slip = [Fraction(rng.randint(-size, size), 10**places) for places in places_of(order)]
+    return order | {"corrections": order["corrections"] + as_json([slip])}
 
 
 def rows_due(order, needed):
@@ -368,9 +404,9 @@ def check_round(orders, condition):
     return len(left)
 
 
-def check_edits(rng, orders, condition):
-    """Edits orders that are partly paid. Returns whether reconcile refuses them."""
-    orders, refusals = [edited(rng, order) for order in orders], []
+def check_edits(orders, condition):
+    """Takes orders that were edited once partly paid. Returns whether reconcile refuses them."""
+    refusals = []
     for order in orders:
         needed = share_needed(order, condition)
         each = zip(from_json(order["paid"]), payments(order, needed), old_payments(order, needed))
@@ -380,6 +416,7 @@ def check_edits(rng, orders, condition):
             if was not in (now, old)
         ]
 
+    refusals += [message for order in orders for message in correction_refusals(order)]
     if refusals:
         assert run(["reconcile"], orders, condition) == (2, "", refusals[0]), orders
     else:
@@ -449,13 +486,15 @@ def main():
         refused[check_payments(rng, orders, condition)] += 1
     assert min(refused[True], refused[False]) >= 40, refused
 
-    overpaid, refused = 0, collections.Counter()
+    overpaid, refused, slips = 0, collections.Counter(), collections.Counter()
     for condition, _ in CONDITIONS * 20:
         orders = [make_order(rng, *pair, 5, rng.choice([9, 5000])) for pair in currencies]
         orders = [partly_paid(rng, order, condition) for order in orders]
         overpaid += check_round(orders, condition)
-        refused[check_edits(rng, rng.sample(orders, 2), condition)] += 1
+        refused[check_edits([edited(rng, o) for o in rng.sample(orders, 2)], condition)] += 1
+        slips[check_edits([mistyped(rng, rng.choice(orders))], condition)] += 1
     assert overpaid >= 40 and min(refused[True], refused[False]) >= 20, (overpaid, refused)
+    assert min(slips[True], slips[False]) >= 20, slips
 
 
 main()
