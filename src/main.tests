@@ -757,6 +757,53 @@ test "settle and audit don't check the size of corrections" with scenarios {
   })
 }
 
+// The sample with a return fee, and with a seller who's paid in yen.
+fn yen_seller_entry(pieces: Str, payments: [(Str, Str)]) -> Text {
+  euro_entry(pieces, [ada, label_fee, paid(payments)])
+    .replace("EUR", "JPY")
+    .replace("0.9137", "149.37")
+    .replace(`"kept_fees": 0.30, `, "")
+}
+
+test "reconcile accepts a payment with any of the fee taken off, and corrects it" with scenarios {
+  halves = "10.00, 10.00"
+  orders = [
+    yen_seller_entry(halves, [("10.00", "1345")]),
+    with_id(yen_seller_entry(halves, [("5.50", "1344.33")]), "A-1002"),
+    with_id(thirds_entry([ada, label_fee, paid([("10.00", "8.23"), ("5.50", "8.21")])]), "A-1003"),
+    with_id(
+      euro_entry(halves, [ada, label_fee, paid([("5.50", "8.23"), ("5.50", "8.23")])]),
+      "A-1004",
+    ),
+    with_id(euro_entry(halves, [ada, label_fee, paid([("7.00", "8.23")])]), "A-1005"),
+  ]
+
+  with_tool(() => {
+    expect reconcile_under_full_refund(orders) == sheet_of([
+      "A-1001,Ada,2,10.00,USD,1343,JPY,0.00",
+      "A-1001,Ada,correction,-4.50,USD,0,JPY,0.00",
+      "A-1002,Ada,2,10.00,USD,1343,JPY,0.00",
+      "A-1002,Ada,correction,0.00,USD,1,JPY,0.00",
+      "A-1003,Ada,3,15.00,USD,12.80,EUR,0.00",
+      "A-1004,Ada,correction,4.50,USD,-0.02,EUR,0.00",
+      "A-1005,Ada,2,10.00,USD,8.21,EUR,0.00",
+      "A-1005,Ada,correction,-1.50,USD,0.00,EUR,0.00",
+    ])
+  })
+}
+
+test "reconcile refuses a payment that's short by more than the fee, or is over" with scenarios {
+  to_buyer = each("5.49", "10.01")
+  from_seller = each("1344.33", "1343")
+  yen = yen_seller_entry("10.00, 10.00, 10.00", [("10.00", "1345"), (to_buyer, from_seller)])
+  orders = [corrected_entry([("-450", "-0.02")]), with_id(yen, "A-1002")]
+  with_tool(() => {
+    expect reconcile_under_full_refund(orders) == refusal(
+      "order A-1002: piece 2 was paid as {to_buyer} USD and {from_seller} JPY, but comes to 10.00 USD and 1343 JPY"
+    )
+  })
+}
+
 test "bad input prints only a message" with scenarios {
   with_tool(() => {
     expect run_command("audit --tries 0").exit_code == 2
