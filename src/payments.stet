@@ -3,6 +3,7 @@ import ./entitlement { Reversal }
 import ./old_refund { Booking }
 import ./orders { Order, Payment }
 import ./outcome { old_bookings, were_booked }
+import ./refund { Refund }
 
 // The order's piece at this position was paid as something other than `due`.
 pub data Mismatch { order: Order, at: Size, due: Reversal }
@@ -104,6 +105,19 @@ spec fn Mismatch.is_first_of(self, order: Order, bookings: [Booking]) -> Bool {
     and @due == pieces[@at]
     and not is_explained(order, bookings, @at)
     and every earlier in 0..@at { is_explained(order, bookings, earlier) }
+}
+
+// A piece that was paid at what it then came to stays accepted, even once a fee is added or raised.
+pub proof fn right_payment_stays_accepted(
+  order: Order,
+  earlier: Refund,
+  at: Size,
+  bookings: [Booking],
+) {
+  require order.refund.grew_from(earlier) and at < min(order.paid.size, earlier.pieces.size)
+  require agrees(order, order.paid[at], earlier.reversals()[at])
+
+  claim is_explained(order, bookings, at)
 }
 
 pub fn Mismatch.message(self) -> Text {

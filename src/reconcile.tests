@@ -69,29 +69,35 @@ fn Order.record(edit self, paid_rows: [Row]) {
   }
 }
 
-// Each step adds a piece, and says whether the old function pays it or the order is reconciled.
+// Adds a piece, and may raise the return fee. Then the order is reconciled, or the old function
+// pays the piece, and the team may take some of the fee off that by hand.
+data Step { piece: u8, fee_rise: u8?, is_old: Bool, by_hand: u8? }
+
 test "rounds of paying and recording end at the totals of one refund" (
-  steps: List<(u8, Bool)>,
+  steps: List<Step>,
   shipping: u8,
   return_fee: u8,
   commission: Millionths,
   condition: ShippingCondition,
 ) {
   (buyer, seller) = (currency_of(each("KWD", "JPY")), currency_of(each("USD", "KRW")))
-  pieces = steps.map(step => Amount(Int(step.0) + 1))
+  pieces = steps.map(step => Amount(Int(step.piece) + 1))
   rate = buyer.rate_to(seller, 3.2573)
-  terms = Terms { goods: pieces.sum(), shipping, kept_fees: 0, return_fee, rate, commission }
-  sale = Sale.of(terms) else panic("it fits")
-  refund = Refund.of(sale, condition, []) else panic("it's empty")
+  var terms = Terms { goods: pieces.sum(), shipping, kept_fees: 0, return_fee, rate, commission }
+  first_sale = Sale.of(terms) else panic("it fits")
+  refund = Refund.of(first_sale, condition, []) else panic("it's empty")
   var order = Order { id: "A", buyer, seller, rate: 3.2573, refund }
-  for at, (_, is_old) in steps {
+  for at, step in steps {
+    terms.return_fee += step.fee_rise else 0
+    sale = Sale.of(terms) else panic("it still fits")
     grown = Refund.of(sale, condition, pieces[..at + 1]) else panic("it's within the goods")
     order = Order { ..order, refund: grown }
-    if is_old {
+    if step.is_old {
       listed = Order { ..order, paid: order.paid + [Payment { to_buyer: 0, from_seller: 0 }] }
       booking = outcome.old_bookings(listed)[at]
+      by_hand = buyer.ten_thousandths(min(Int(step.by_hand else 0), terms.return_fee))
       payment = Payment {
-        to_buyer: written(i128(booking.to_buyer) * 100),
+        to_buyer: written(max(i128(booking.to_buyer) * 100 - by_hand, 0)),
         from_seller: written(i128(booking.from_seller) * 100),
       }
 

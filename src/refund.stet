@@ -151,6 +151,15 @@ pub proof fn return_fee_only_affects_the_buyer(with_fee: Refund, without: Refund
   )
 }
 
+// Whether this is `earlier`, with any pieces added at the end and any rise in its return fee.
+pub spec fn Refund.grew_from(self, earlier: Refund) -> Bool {
+  fee = earlier.sale.terms.return_fee
+  earlier.sale.terms == Terms { ..@sale.terms, return_fee: fee }
+    and fee <= @sale.terms.return_fee
+    and earlier.condition == @condition
+    and earlier.pieces.is_prefix_of(@pieces)
+}
+
 proof fn converts_one_way(rate: Ratio, amount: Int, first: Int, second: Int) {
   require is_converted(first, amount, rate) and is_converted(second, amount, rate)
 
