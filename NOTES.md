@@ -2,6 +2,7 @@
 
 ## Open questions about the spec
 - **What if a return fee is more than the first piece gives the buyer?** The ticket takes the whole fee off the first piece, but that would charge the buyer, against rule 5. So that piece gives them 0, and the rest comes off the next pieces, since dropping it would break rule 1. If the whole refund is less than the fee, the marketplace bears the difference.
+- **Can a fee that's taken by hand have a fraction of a yen?** The ticket accepts "anything from zero" to the fee, so `reconcile` accepts 4000.49 JPY for a piece of 4600 with a fee of 700. Neither function pays a buyer such an amount. The total of `paid` is rounded as always, so up to half a yen goes uncorrected, which rule 13 only foresees for what the old function booked.
 
 ## Rules that must always hold
 1. Refunding in pieces gives exactly the same totals as refunding the same amount at once.
@@ -15,7 +16,7 @@
 9. Each order is settled and audited under its own condition if it has one, and otherwise under the file's.
 10. `settle` never prints a statement that disagrees with a payment in `paid`, and never refuses an input for payments that all agree.
 11. With one currency on both sides, the buyer gets exactly what the seller and the marketplace pay. What the marketplace pays is the commission that it returns, less the return fee that it takes.
-12. `reconcile` prints nothing unless each entry in `paid` is, in both amounts, either what its piece comes to or what the old function books for it, and it never refuses an input for payments that all are.
+12. `reconcile` prints nothing unless each entry in `paid` matches one of the two functions: `from_seller` is that function's amount, and `to_buyer` is its amount before any fee, less anything from zero to the order's `return_fee`. It never refuses an input for payments that all do.
 13. Whichever function paid which pieces, an order's rows bring the seller to exactly the total of one refund, and the buyer to that plus `overpaid`, apart from at most half a smallest unit that the old function booked.
 14. Once the rows are recorded, a second run has nothing to pay.
 15. An order's rows never add up to a charge on the buyer.
@@ -23,6 +24,7 @@
 17. A return fee never changes what the seller pays or is left with.
 18. Apart from the limits on corrections, an order with no return fee gets just the answers that it got before there were any fees.
 19. An order's rows never give the buyer, or take from the seller, more than its whole refund comes to, whatever is in `corrections`.
+20. Rows that are recorded rightly are never refused for their amounts, even once a fee is added or raised.
 
 ## Other rules
 - A refund is converted at the sale's rate, never at a later one.
@@ -36,7 +38,7 @@
 - An amount, even a payment or a correction of either sign, has to fit 64 bits as ten-thousandths, which is about 922 trillion, and a converted sale has to fit 64 bits as the seller's smallest unit. A rate can be up to about 9.2 million.
 - "Shipping refunded early" is what the old function paid, in hundredths. "Shipping not refunded" is what was owed, and includes shipping that it rounds to nothing.
 - "Commission over-returned" counts only what exceeds the whole sale's commission. A smaller excess on a partial refund is only part of the seller's gain or loss, where the conversion's error can cancel it.
-- If a piece overflows the old function's cents, it books nothing for that piece or any later one. So `reconcile` accepts those only as what they come to, and still accepts what it booked for earlier ones.
+- If a piece overflows the old function's cents, it books nothing for that piece or any later one. So `reconcile` accepts those only as the new function's, and still accepts what it booked for earlier ones.
 - In `reconcile`'s output, a line break is a line feed or a carriage return. Ids and names are printed as they were written, and sellers whose names differ in any way are totaled apart.
 
 The owner has decided these:

@@ -792,6 +792,24 @@ test "reconcile accepts a payment with any of the fee taken off, and corrects it
   })
 }
 
+test "with a fee too, both amounts have to come from one function" with scenarios {
+  // The new function gives 4.114 and 12.33, and the old one 4.110 and 12.32.
+  entry = old_dinar_entry([], [`"return_fee": 0.002`]).replace("4.110", "4.112")
+  with_tool(() => {
+    expect reconcile_under_full_refund([entry]) == refusal(
+      "order C-3003: piece 1 was paid as 4.112 KWD and 12.32 USD, but comes to 4.112 KWD and 12.33 USD"
+    )
+  })
+}
+
+test "a fee that was taken by hand can have a fraction of a yen" with scenarios {
+  entry = half_yen_entry("700, " + paid([("4000.49", "4100")]))
+  with_tool(() => {
+    expect reconcile_under_full_refund([entry])
+      == sheet_of(["Y-4004,Bo,correction,0,JPY,0,JPY,100"])
+  })
+}
+
 test "reconcile refuses a payment that's short by more than the fee, or is over" with scenarios {
   to_buyer = each("5.49", "10.01")
   from_seller = each("1344.33", "1343")

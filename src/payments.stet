@@ -3,25 +3,31 @@ import ./entitlement { Reversal }
 import ./old_refund { Booking }
 import ./orders { Order, Payment }
 import ./outcome { old_bookings, were_booked }
-import ./refund { Refund }
+import ./refund { Refund, only_the_fee_changes }
 
 // The order's piece at this position was paid as something other than `due`.
 pub data Mismatch { order: Order, at: Size, due: Reversal }
+
+// Which payments are accepted for a piece.
+type Rule =
+  | exact  // just what it comes to
+  // what either function gives it before any return fee, with up to the whole fee off the buyer's
+  | either_function(old_bookings: List<Booking>)
 
 // Fails with the first Mismatch of the first order that has one.
 pub fn check(orders: [Order]) {
   claim succeeds == every order in orders { all_agree(order, order.refund.reversals()) }
   claim if fails mismatch {
     any at, order in orders {
-      mismatch.is_first_of(order, [])
+      mismatch.is_first_of(order, :exact)
         and every earlier in orders[..at] { all_agree(earlier, earlier.refund.reversals()) }
     }
   }
 
-  for order in orders { check_order(order, []) }
+  for order in orders { check_order(order, :exact) }
 }
 
-// The same, but a payment can also be what the old function books for its piece.
+// The same, but the old function can have paid a piece, and any of the fee can have come off it.
 pub fn check_allowing_old(orders: [Order]) {
   claim if succeeds {
     every order in orders { is_accepted(order) }
@@ -31,25 +37,31 @@ pub fn check_allowing_old(orders: [Order]) {
     any at, order in orders {
       every earlier in orders[..at] { is_accepted(earlier) }
         and any old_bookings(given) returned bookings {
-          given == order and were_booked(order, bookings) and mismatch.is_first_of(order, bookings)
+          given == order
+            and were_booked(order, bookings)
+            and mismatch.is_first_of(order, :either_function(bookings))
         }
     }
   }
 
-  for order in orders { check_order(order, old_bookings(order)) }
+  for order in orders { check_order(order, :either_function(old_bookings(order))) }
 }
 
-// Accepts a payment that's what its piece comes to, or the booking in its position if there is one.
-fn check_order(order: Order, bookings: [Booking]) {
+fn check_order(order: Order, rule: Rule) {
   claim never panics
-  claim succeeds == all_explained(order, bookings)
-  claim if fails mismatch { mismatch.is_first_of(order, bookings) }
+  claim succeeds == all_explained(order, rule)
+  claim if fails mismatch { mismatch.is_first_of(order, rule) }
 
   reversals = order.refund.reversals()
   for at, paid in order.paid {
-    if is_as_due(order, paid, reversals[at]) { continue }
-    if at < bookings.size and is_as_booked(paid, bookings[at]) { continue }
-    fail Mismatch { order, at, due: reversals[at] }
+    due = reversals[at]
+    is_allowed = match rule {
+      :exact => is_as_due(order, paid, due)
+      :either_function(bookings) =>
+        is_by_new(order, paid, due) or (at < bookings.size and is_by_old(order, paid, bookings[at]))
+    }
+
+    if not is_allowed { fail Mismatch { order, at, due } }
   }
 }
 
@@ -58,9 +70,20 @@ fn is_as_due(order: Order, paid: Payment, due: Reversal) -> Bool {
     and paid.from_seller.units == order.seller.ten_thousandths(due.from_seller())
 }
 
-fn is_as_booked(paid: Payment, booking: Booking) -> Bool {
-  paid.to_buyer.units == i128(booking.to_buyer) * 100
+fn is_by_new(order: Order, paid: Payment, due: Reversal) -> Bool {
+  is_within_fee(order, paid, order.buyer.ten_thousandths(due.goods + due.shipping))
+    and paid.from_seller.units == order.seller.ten_thousandths(due.from_seller())
+}
+
+fn is_by_old(order: Order, paid: Payment, booking: Booking) -> Bool {
+  is_within_fee(order, paid, i128(booking.to_buyer) * 100)
     and paid.from_seller.units == i128(booking.from_seller) * 100
+}
+
+// Whether the buyer got these ten-thousandths, less anything from zero to the return fee.
+fn is_within_fee(order: Order, paid: Payment, before_fee: i128) -> Bool {
+  fee = order.buyer.ten_thousandths(order.refund.sale.terms.return_fee)
+  paid.to_buyer.units <= before_fee <= paid.to_buyer.units + fee
 }
 
 // Whether each payment is just what the piece in the same position comes to.
@@ -79,32 +102,52 @@ spec fn agrees(order: Order, payment: Payment, piece: Reversal) -> Bool {
 // each payment.
 pub spec fn is_accepted(order: Order) -> Bool {
   any old_bookings(given) returned bookings {
-    given == order and were_booked(order, bookings) and all_explained(order, bookings)
+    given == order
+      and were_booked(order, bookings)
+      and all_explained(order, :either_function(bookings))
   }
 }
 
-spec fn all_explained(order: Order, bookings: [Booking]) -> Bool {
-  every at in 0..order.paid.size { is_explained(order, bookings, at) }
+spec fn all_explained(order: Order, rule: Rule) -> Bool {
+  every at in 0..order.paid.size { is_explained(order, rule, at) }
 }
 
-// Both amounts have to come from the same function. A booking is in hundredths.
-spec fn is_explained(order: Order, bookings: [Booking], at: Int) -> Bool {
+spec fn is_explained(order: Order, rule: Rule, at: Int) -> Bool {
   pieces = order.refund.reversals()
-  0 <= at < min(order.paid.size, pieces.size)
-    and (agrees(order, order.paid[at], pieces[at])
-      or (at < bookings.size
-        and order.paid[at].to_buyer.units * 100 == bookings[at].to_buyer * 10_000
-        and order.paid[at].from_seller.units * 100 == bookings[at].from_seller * 10_000))
+  0 <= at < min(order.paid.size, pieces.size) and match rule {
+    :exact => agrees(order, order.paid[at], pieces[at])
+    // Both amounts have to come from the same function.
+    :either_function(bookings) => agrees_but_for_fee(order, order.paid[at], pieces[at])
+      or (at < bookings.size and is_booked_but_for_fee(order, order.paid[at], bookings[at]))
+  }
+}
+
+spec fn agrees_but_for_fee(order: Order, payment: Payment, piece: Reversal) -> Bool {
+  from_seller = piece.seller_goods + piece.seller_shipping - piece.commission
+  is_less_some_fee(order, payment, (piece.goods + piece.shipping) * 10_000)
+    and order.seller.is_worth(from_seller, payment.from_seller.units)
+}
+
+// A booking is in hundredths.
+spec fn is_booked_but_for_fee(order: Order, payment: Payment, booking: Booking) -> Bool {
+  is_less_some_fee(order, payment, booking.to_buyer * 100 * order.buyer.per_main_unit())
+    and payment.from_seller.units * 100 == booking.from_seller * 10_000
+}
+
+// `before_fee` is in ten-thousandths of the buyer's smallest unit.
+spec fn is_less_some_fee(order: Order, payment: Payment, before_fee: Int) -> Bool {
+  taken = before_fee - payment.to_buyer.units * order.buyer.per_main_unit()
+  0 <= taken <= order.refund.sale.terms.return_fee * 10_000
 }
 
 // Whether this is the order's first payment that nothing explains, with what its piece comes to.
-spec fn Mismatch.is_first_of(self, order: Order, bookings: [Booking]) -> Bool {
+spec fn Mismatch.is_first_of(self, order: Order, rule: Rule) -> Bool {
   pieces = order.refund.reversals()
   @order == order
     and @at < min(order.paid.size, pieces.size)
     and @due == pieces[@at]
-    and not is_explained(order, bookings, @at)
-    and every earlier in 0..@at { is_explained(order, bookings, earlier) }
+    and not is_explained(order, rule, @at)
+    and every earlier in 0..@at { is_explained(order, rule, earlier) }
 }
 
 // A piece that was paid at what it then came to stays accepted, even once a fee is added or raised.
@@ -112,12 +155,14 @@ pub proof fn right_payment_stays_accepted(
   order: Order,
   earlier: Refund,
   at: Size,
-  bookings: [Booking],
+  bookings: List<Booking>,
 ) {
   require order.refund.grew_from(earlier) and at < min(order.paid.size, earlier.pieces.size)
   require agrees(order, order.paid[at], earlier.reversals()[at])
 
-  claim is_explained(order, bookings, at)
+  claim is_explained(order, :either_function(bookings), at)
+
+  only_the_fee_changes(earlier, order.refund)
 }
 
 pub fn Mismatch.message(self) -> Text {

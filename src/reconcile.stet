@@ -3,6 +3,7 @@ import ./currency { Currency }
 import ./entitlement { Reversal }
 import ./orders { Order, Payment }
 import ./ratio { is_nearest }
+import ./refund { Refund, only_the_fee_changes }
 
 pub type Entry = piece(number: Int) | correction
 
@@ -225,6 +226,16 @@ pub proof fn recorded_corrections_are_accepted(first: Order, second: Order) {
   claim fits_buyer(second) and fits_seller(second)
 
   recording_adds_the_rows(first, second, rows(first))
+}
+
+// Nor does adding pieces, or adding or raising a return fee.
+pub proof fn corrections_stay_accepted(order: Order, grown: Refund) {
+  require fits_buyer(order) and fits_seller(order) and grown.grew_from(order.refund)
+
+  spec later = Order { ..order, refund: grown }
+  claim fits_buyer(later) and fits_seller(later)
+
+  only_the_fee_changes(order.refund, grown)
 }
 
 // Recorded rows count just as they did when they were due, so no rounding changes.

@@ -160,6 +160,23 @@ pub spec fn Refund.grew_from(self, earlier: Refund) -> Bool {
     and earlier.pieces.is_prefix_of(@pieces)
 }
 
+// As a refund grows, nothing changes in its sale or its earlier pieces but the return fee.
+pub proof fn only_the_fee_changes(earlier: Refund, later: Refund) {
+  require later.grew_from(earlier)
+
+  claim earlier.sale.seller_goods == later.sale.seller_goods
+  claim earlier.sale.seller_shipping == later.sale.seller_shipping
+  claim every at, piece in earlier.reversals() {
+    piece == Reversal { ..later.reversals()[at], return_fee: piece.return_fee }
+  }
+
+  (sale, other) = (earlier.sale, later.sale)
+  converts_one_way(sale.terms.rate, sale.terms.goods, sale.seller_goods, other.seller_goods)
+  converts_one_way(
+    sale.terms.rate, sale.terms.shipping, sale.seller_shipping, other.seller_shipping,
+  )
+}
+
 proof fn converts_one_way(rate: Ratio, amount: Int, first: Int, second: Int) {
   require is_converted(first, amount, rate) and is_converted(second, amount, rate)
 

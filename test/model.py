@@ -293,10 +293,26 @@ def old_payments(order, needed):
     return booked
 
 
+def before_fee(order, needed):
+    """What the new function and the old one give each piece, with no return fee."""
+    return zip(payments(order | {"return_fee": 0}, needed), old_payments(order, needed))
+
+
+def less_some_fee(rng, order, amounts):
+    fee = exact(order.get("return_fee", 0))
+    taken = rng.choice([0, fee, rounded(fee / 3, places_of(order)[0])])
+    return max(amounts[0] - taken, 0), amounts[1]
+
+
 def partly_paid(rng, order, condition):
     """Has either function pay each of the first pieces, and books some arbitrary corrections."""
     needed = share_needed(order, condition)
-    paid = [rng.choice(both) for both in zip(payments(order, needed), old_payments(order, needed))]
+    paid = [
+        rng.choice([new, old, less_some_fee(rng, order, rng.choice(both))])
+        for new, old, both in zip(
+            payments(order, needed), old_payments(order, needed), before_fee(order, needed)
+        )
+    ]
     units = [10**places for places in places_of(order)]
     order = order | {
         "seller": rng.choice(["", "Ada", "ada", "Ada B", 'Sato, "Ken"', "a\nb", "\uff21", "\U0001f600"]),
@@ -409,11 +425,12 @@ def check_edits(orders, condition):
     refusals = []
     for order in orders:
         needed = share_needed(order, condition)
-        each = zip(from_json(order["paid"]), payments(order, needed), old_payments(order, needed))
+        each = zip(from_json(order["paid"]), payments(order, needed), before_fee(order, needed))
+        fee = exact(order.get("return_fee", 0))
         refusals += [
             refusal(order, number, was, now)
-            for number, (was, now, old) in enumerate(each, 1)
-            if was not in (now, old)
+            for number, (was, now, both) in enumerate(each, 1)
+            if not any(was[1] == seller and 0 <= buyer - was[0] <= fee for buyer, seller in both)
         ]
 
     refusals += [message for order in orders for message in correction_refusals(order)]
