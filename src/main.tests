@@ -822,6 +822,14 @@ test "reconcile refuses a payment that's short by more than the fee, or is over"
   })
 }
 
+test "each command refuses an id that's repeated in another case, or with spaces" with scenarios {
+  input = input_of("full_refund", [thirds_entry([ada]), with_id(thirds_entry([ada]), "a-1001 ")])
+  with_tool(() => {
+    expect run_command(each("settle", "audit", "reconcile"), input: input)
+      == refusal("order a-1001 : it's listed twice")
+  })
+}
+
 test "bad input prints only a message" with scenarios {
   with_tool(() => {
     expect run_command("audit --tries 0").exit_code == 2
