@@ -82,7 +82,7 @@ fn Input.checked_orders(self) -> List<Order> {
   // No order can be refunded twice.
   claim if succeeds {
     every later in 0..result.size {
-      every earlier in 0..later { result[earlier].id != result[later].id }
+      every earlier in 0..later { not is_same_id(result[earlier].id, result[later].id) }
     }
   }
 
@@ -90,7 +90,7 @@ fn Input.checked_orders(self) -> List<Order> {
   // refused for.
   claim if fails BadOrder { id, problem } {
     if problem is :repeated_id {
-      @orders.count(entry => entry.id == id) >= 2
+      @orders.count(entry => is_same_id(entry.id, id)) >= 2
     } else {
       any entry in @orders {
         entry.id == id and entry.order(@policy) fails own and own == problem
@@ -110,6 +110,12 @@ fn Input.checked_orders(self) -> List<Order> {
   }
 
   orders
+}
+
+// Whether the ids match, apart from spaces at their ends and the case of A to Z.
+spec fn is_same_id(id: Str, other: Str) -> Bool {
+  id.trim_chars(" ").bytes.map(byte => byte.lower_ascii())
+    == other.trim_chars(" ").bytes.map(byte => byte.lower_ascii())
 }
 
 // An order's own condition replaces the file's, for that order alone.

@@ -188,6 +188,31 @@ test "an order that can't be right is refused" {
   ) fails BadOrder { problem: :too_large, .. }
 }
 
+fn are_repeats(id: Str, later: Str) -> Bool {
+  entries = [id, later].map(each_id => entry_json.replace(`"A"`, json.encode(Text(each_id))))
+  _ = parse_with(entry_json, entries.join(", ")) catch refused {
+    expect refused is BadOrder { id: named, problem: :repeated_id } and named == later
+    return true
+  }
+
+  false
+}
+
+test "ids are repeats whatever the spaces at their ends, and the case of A to Z" {
+  (before, after) = (each("", " ", "   "), each("", " ", "   "))
+  expect are_repeats(
+    each("az-1 é", " AZ-1 é "),
+    before + each("az-1 é", "Az-1 é", "aZ-1 é") + after,
+  )
+  expect are_repeats("", before)
+}
+
+test "ids that differ in any other way aren't repeats" {
+  expect not are_repeats("a 1", each("a1", "a  1", "a 1\t", "\na 1", "a 1\u{a0}", "a 01"))
+  expect not are_repeats("é", "É") and not are_repeats("[@", "\{`")
+  expect not are_repeats("a\n", `a\u000a`)
+}
+
 test "a value that's out of range or misspelled is refused, and never rounded" {
   expect parse_with("JPY", "JYP") fails json.Error { path: "orders[0].seller_currency", .. }
   expect parse_with("485.2", each("0", "1.0000000000001")) fails json.Error {
