@@ -22,7 +22,7 @@
 15. An order's rows never add up to a charge on the buyer.
 16. A return fee is taken only once for an order. All of it comes off the first piece, if that piece gives the buyer as much.
 17. A return fee never changes what the seller pays or is left with.
-18. Apart from the limits on corrections, an order with no return fee gets just the answers that it got before there were any fees.
+18. Apart from the limits on corrections and which ids are repeats, an order with no return fee gets just the answers that it got before there were any fees.
 19. An order's rows never give the buyer, or take from the seller, more than its whole refund comes to, whatever is in `corrections`.
 20. Rows that are recorded rightly are never refused for their amounts, even once a fee is added or raised.
 

@@ -98,19 +98,25 @@ fn Input.checked_orders(self) -> List<Order> {
     }
   }
 
-  var orders = List<Order>(), ids = Set<Text>()
+  var orders = List<Order>(), keys = Set<Text>()
   for at, entry in @orders {
-    invariant every id in ids { @orders[..at].count(earlier => earlier.id == id) >= 1 }
+    invariant every earlier in orders { keys.has(id_key(earlier.id)) }
+    invariant every key in keys {
+      @orders[..at].count(earlier => id_key(earlier.id) == key) >= 1
+    }
 
     // An order that was listed twice could be refunded twice.
-    if ids.has(entry.id) { fail BadOrder { id: entry.id, problem: :repeated_id } }
-    ids.add(entry.id)
+    key = id_key(entry.id)
+    if keys.has(key) { fail BadOrder { id: entry.id, problem: :repeated_id } }
+    keys.add(key)
     order = entry.order(@policy) catch problem { fail BadOrder { id: entry.id, problem } }
     orders.push(order)
   }
 
   orders
 }
+
+fn id_key(id: Str) -> Text { id.trim_chars(" ").lower_ascii() }
 
 // Whether the ids match, apart from spaces at their ends and the case of A to Z.
 spec fn is_same_id(id: Str, other: Str) -> Bool {
