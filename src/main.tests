@@ -830,6 +830,15 @@ test "each command refuses an id that's repeated in another case, or with spaces
   })
 }
 
+test "each command refuses a return fee that's more than the goods and shipping" with scenarios {
+  entry = thirds_entry([ada, `"return_fee": ` + each("450", "35.01")])
+  with_tool(() => {
+    input = input_of("full_refund", [entry])
+    expect run_command(each("settle", "audit", "reconcile"), input: input)
+      == refusal("order A-1001: return_fee is more than the goods and shipping")
+  })
+}
+
 test "bad input prints only a message" with scenarios {
   with_tool(() => {
     expect run_command("audit --tries 0").exit_code == 2
