@@ -86,6 +86,11 @@ fn Input.checked_orders(self) -> List<Order> {
     }
   }
 
+  // No buyer is asked for a return fee that even all of their money couldn't cover.
+  claim if succeeds {
+    every order in result { order.refund.sale.terms.covers_return_fee() }
+  }
+
   // The input is only refused for an id that's there twice, or for what an entry alone is
   // refused for.
   claim if fails BadOrder { id, problem } {

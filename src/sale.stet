@@ -10,6 +10,8 @@ pub data Terms {
   commission: Millionths,  // of the converted goods
 }
 
+pub spec fn Terms.covers_return_fee(self) -> Bool { @return_fee <= @goods + @shipping }
+
 // A sale's terms, and what they came to in the seller's currency.
 pub type Sale {
   pub readonly terms: Terms,
