@@ -1,7 +1,6 @@
 # Notes
 
 ## Open questions about the spec
-- **What if a return fee is more than the first piece gives the buyer?** The ticket takes the whole fee off the first piece, but that would charge the buyer, against rule 5. So that piece gives them 0, and the rest comes off the next pieces, since dropping it would break rule 1. If the whole refund is less than the fee, the marketplace bears the difference.
 - **Can a fee that's taken by hand have a fraction of a yen?** The ticket accepts "anything from zero" to the fee, so `reconcile` accepts 4000.49 JPY for a piece of 4600 with a fee of 700. Neither function pays a buyer such an amount. The total of `paid` is rounded as always, so up to half a yen goes uncorrected, which rule 13 only foresees for what the old function booked.
 
 ## Rules that must always hold
@@ -33,7 +32,7 @@
 - Shipping is never refunded before some goods are, even under `at_least_percent` 0.
 - A return fee comes off refunded shipping as well as goods.
 - The seller bears the kept fees, so a full refund can leave them below zero.
-- One bad order refuses the whole input: a repeated id, an unknown field or currency, one currency on both sides at a rate other than 1, an amount with more places than its currency (or in `paid`, than two if that's more), a piece of zero, pieces that exceed the goods, or more entries in `paid` than pieces. An empty `refund` is allowed.
+- One bad order refuses the whole input: a repeated id, an unknown field or currency, one currency on both sides at a rate other than 1, an amount with more places than its currency (or in `paid`, than two if that's more), a piece of zero, pieces that exceed the goods, a return fee above the goods and shipping, or more entries in `paid` than pieces. An empty `refund` is allowed.
 - An optional field can be left out, but can't be null.
 - An amount, even a payment or a correction of either sign, has to fit 64 bits as ten-thousandths, which is about 922 trillion, and a converted sale has to fit 64 bits as the seller's smallest unit. A rate can be up to about 9.2 million.
 - "Shipping refunded early" is what the old function paid, in hundredths. "Shipping not refunded" is what was owed, and includes shipping that it rounds to nothing.
@@ -52,3 +51,4 @@ The owner has decided these:
 - `--max-pieces` is at most 1,000,000.
 - If an order overflows the old function's cents, the audit stops there and exits with 2.
 - No refund comes near 922 trillion, so the limit on amounts stays, though `paid` can't record a larger piece.
+- If a return fee is more than the first piece gives the buyer, later pieces cover the rest, and the marketplace bears what they don't.

@@ -34,6 +34,7 @@ pub type Problem =
   | empty_piece
   | exceeds_goods
   | too_many_payments
+  | fee_exceeds_sale
 
 data Input is Json { policy: Policy, orders: List<Entry> }
 data Policy { refund_shipping: WrittenCondition }
@@ -220,6 +221,7 @@ fn Entry.order(self, policy: Policy) -> Order {
   claim if fails :exceeds_goods { refunded > @goods.units }
   claim if fails :too_large { not @has_room() }
   claim if fails :too_many_payments { @paid.size > @refund.size }
+  claim if fails :fee_exceeds_sale { @return_fee.units > @goods.units + @shipping.units }
 
   if @buyer_currency == @seller_currency and @rate != 1 { fail Problem.rate_is_not_one }
   terms = Terms {
@@ -247,6 +249,8 @@ fn Entry.order(self, policy: Policy) -> Order {
     to_buyer: amount_in(@buyer_currency, written.to_buyer, "a correction's to_buyer"),
     from_seller: amount_in(@seller_currency, written.from_seller, "a correction's from_seller"),
   })
+
+  if terms.return_fee > terms.goods + terms.shipping { fail Problem.fee_exceeds_sale }
 
   // The goods, the shipping and the refund are each converted at the same scaled rate.
   proof converts_as_written(self, terms.rate, terms.goods, @goods.units, sale.seller_goods)
@@ -318,6 +322,7 @@ pub fn BadOrder.message(self) -> Text {
     :empty_piece => "a piece of the refund is zero"
     :exceeds_goods => "the refund comes to more than the goods"
     :too_many_payments => "paid has more entries than the refund has pieces"
+    :fee_exceeds_sale => "return_fee is more than the goods and shipping"
   }
 
   "order {@id}: {reason}"

@@ -150,7 +150,16 @@ fn return_fee_of(written: Str) -> Amount {
 
 test "a return fee is in the buyer's currency, and is 0 if it's left out" {
   expect parse(valid)[0].refund.sale.terms.return_fee == 0 and return_fee_of("0.755") == 755
-  expect return_fee_of("922337203685477.580") == 922_337_203_685_477_580
+  largest = entry_with(`"return_fee": 12.345`).replace("12.345", "922337203685477.580")
+  expect parse_with(entry_json, largest)[0].refund.sale.terms.return_fee == 922_337_203_685_477_580
+}
+
+test "a return fee can be as much as the goods and shipping, however little is refunded" {
+  expect return_fee_of("13.845") == 13_845
+  expect return_fee_of(each("13.846", "922337203685477.580")) fails BadOrder {
+    problem: :fee_exceeds_sale,
+    ..,
+  }
 }
 
 test "a return fee is refused as shipping is" {

@@ -1,8 +1,8 @@
 #!/bin/sh
 # Runs the largest amount that can be read, the longest splits, and a refund in 100,000 pieces,
 # through settle and audit. Then it settles those pieces again, as paid, and reconciles them as the
-# old function paid them. It takes the largest return fee off them too. Last, it reconciles totals
-# that don't fit 64 bits.
+# old function paid them. It takes the largest return fee that each allows off both orders. Last, it
+# reconciles totals that don't fit 64 bits.
 set -eu
 
 # Takes the goods and the pieces.
@@ -26,6 +26,14 @@ run_both() {
 write_order 922337203685477.58 '922337203685477.57, 0.01'
 run_both
 run_both --max-pieces 1000000 --tries 20
+
+# The largest return fee that can be read.
+sed 's/"refund":/"return_fee": 922337203685477.58, &/' in > with_fee
+mv with_fee in
+run_both
+"$PROGRAM" reconcile in > out
+grep -q '^A,,1,0.00,USD,' out
+grep -q '^A,,2,922337203685477.58,USD,' out
 
 # The old function takes a whole cent for each piece, where 822.33 is owed for them all.
 write_order 1000 "$(yes 0.01 | head -n 100000 | paste -sd, -)"
@@ -61,7 +69,7 @@ A,,correction,0.00,USD,-177.67,EUR,0.00
 END
 
 # The fee takes all that each piece gives the buyer, and the seller pays the same.
-sed 's/"refund":/"return_fee": 922337203685477.58, &/' in > with_fee
+sed 's/"refund":/"return_fee": 2000, &/' in > with_fee
 mv with_fee in
 run_both --max-pieces 100000 --tries 100
 grep -qF 'seller loses 177.67 EUR, buyer gains 2000.00 USD' out

@@ -34,15 +34,17 @@ def make_order(rng, buyer, seller, most_pieces, largest_piece):
     unit = 10 ** PLACES[buyer]
     pieces = [rng.randint(1, largest_piece) for _ in range(rng.randint(1, most_pieces))]
     own = {"refund_shipping": rng.choice(CONDITIONS)[0]} if rng.random() < 0.25 else {}
+    goods, shipping = sum(pieces) + rng.choice([0, 0, 1, 3000]), rng.randint(0, 900)
     if rng.random() < 0.5:
-        own["return_fee"] = rng.choice([0, pieces[0], *rng.sample(range(2 * largest_piece), 4)]) / unit
+        fee = rng.choice([0, pieces[0], *rng.sample(range(2 * largest_piece), 4)])
+        own["return_fee"] = min(fee, goods + shipping) / unit
     return own | {
         "id": buyer + seller,
         "buyer_currency": buyer,
         "seller_currency": seller,
         "rate": 1 if buyer == seller else rng.randint(1, 99_999) / 10 ** rng.randint(2, 7),
-        "goods": (sum(pieces) + rng.choice([0, 0, 1, 3000])) / unit,
-        "shipping": rng.randint(0, 900) / unit,
+        "goods": goods / unit,
+        "shipping": shipping / unit,
         "commission_percent": rng.randint(0, 3000) / 100,
         "kept_fees": rng.randint(0, 90) / 10 ** PLACES[seller],
         "refund": [piece / unit for piece in pieces],
@@ -242,6 +244,14 @@ def refusal(order, number, was, now):
     )
 
 
+def fee_refusals(orders):
+    return [
+        f"refunds: order {order['id']}: return_fee is more than the goods and shipping\n"
+        for order in orders
+        if exact(order.get("return_fee", 0)) > exact(order["goods"]) + exact(order["shipping"])
+    ]
+
+
 def edited(rng, order):
     """Changes one thing that the order's pieces may depend on, or nothing."""
     edits = [
@@ -272,6 +282,7 @@ def check_payments(rng, orders, condition):
             if was != now
         ]
 
+    refusals = fee_refusals(unpaid) + refusals
     expected = (2, "", refusals[0]) if refusals else run(["settle"], unpaid, condition)
     assert run(["settle"], with_paid, condition) == expected, with_paid
     assert refusals or expected[0] == 0, expected
@@ -422,7 +433,7 @@ def check_round(orders, condition):
 
 def check_edits(orders, condition):
     """Takes orders that were edited once partly paid. Returns whether reconcile refuses them."""
-    refusals = []
+    refusals = fee_refusals(orders)
     for order in orders:
         needed = share_needed(order, condition)
         each = zip(from_json(order["paid"]), payments(order, needed), before_fee(order, needed))
