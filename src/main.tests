@@ -839,6 +839,46 @@ test "each command refuses a return fee that's more than the goods and shipping"
   })
 }
 
+// An order with one piece. The id and the name are written as JSON.
+fn named_entry(id: Str, seller: Str, more: [Text] = []) -> Text {
+  euro_entry("10.00", [`"seller": ` + seller] + more).replace(`"A-1001"`, id)
+}
+
+test "reconcile shows control characters, and lets no id or name be a formula" with scenarios {
+  orders = [
+    named_entry(`"A-1001"`, `"=HYPERLINK(\"x\",\"Ada\")"`),
+    named_entry(`"-7"`, `"Ada\u001b[2K"`),
+    named_entry(`"A\n8"`, `"@home"`),
+    named_entry(`" A-1009"`, `"\t=Bo+Co"`),
+  ]
+
+  with_tool(() => {
+    expect reconcile_under_full_refund(orders) == sheet_of([
+      `A-1001,"'=HYPERLINK(""x"",""Ada"")",1,10.00,USD,8.23,EUR,0.00`,
+      `'-7,Ada\u001b[2K,1,10.00,USD,8.23,EUR,0.00`,
+      `A\u000a8,'@home,1,10.00,USD,8.23,EUR,0.00`,
+      ` A-1009,\u0009=Bo+Co,1,10.00,USD,8.23,EUR,0.00`,
+    ])
+  })
+}
+
+test "--totals does too, but groups and sorts the names as they were written" with scenarios {
+  names = [`"+1"`, `"'+1"`, `"\\u001b"`, `"\u001b"`, `"(a)"`, `"\u001b"`]
+  orders = List.filled_by(names.size, at => named_entry("\"{at}\"", names[at]))
+  lines = [
+    `\u001b,EUR,16.46,0.00,16.46`,
+    "'+1,EUR,8.23,0.00,8.23",
+    "(a),EUR,8.23,0.00,8.23",
+    "'+1,EUR,8.23,0.00,8.23",
+    `\u001b,EUR,8.23,0.00,8.23`,
+  ]
+
+  with_tool(() => {
+    expect totals_under_full_refund(orders)
+      == CommandResult { stdout: totals_header + lines.join("\n") + "\n" }
+  })
+}
+
 test "bad input prints only a message" with scenarios {
   with_tool(() => {
     expect run_command("audit --tries 0").exit_code == 2
