@@ -1,4 +1,5 @@
 // These tests run the real main on a simulated machine.
+import json
 import server/scenarios { CommandResult, run_command }
 
 const thirds: Str = embed "../samples/thirds.json"
@@ -876,6 +877,67 @@ test "--totals does too, but groups and sorts the names as they were written" wi
   with_tool(() => {
     expect totals_under_full_refund(orders)
       == CommandResult { stdout: totals_header + lines.join("\n") + "\n" }
+  })
+}
+
+// Each is a character that's near an edge of the rules, with how it has to be shown.
+table Mark  | written: Str | shown: Str {
+  nul       | "\u{0}"      | `\u0000`
+  tab       | "\t"         | `\u0009`
+  line_feed | "\n"         | `\u000a`
+  carriage  | "\r"         | `\u000d`
+  escape    | "\u{1b}"     | `\u001b`
+  last_low  | "\u{1f}"     | `\u001f`
+  space     | " "          | " "
+  tilde     | "~"          | "~"
+  delete    | "\u{7f}"     | `\u007f`
+  first_c1  | "\u{80}"     | `\u0080`
+  last_c1   | "\u{9f}"     | `\u009f`
+  pound     | "£"          | "£"
+  euro      | "€"          | "€"
+  backslash | `\`          | `\`
+  equals    | "="          | "="
+  plus      | "+"          | "+"
+  minus     | "-"          | "-"
+  at_sign   | "@"          | "@"
+  comma     | ","          | ","
+  quote     | `"`          | `"`
+}
+
+// Whatever the id and the name, each command prints what it does for a plain word, with just that
+// word replaced.
+test "every output and message shows an id or a name safely" (marks: List<Mark>) with scenarios {
+  written = json.encode(marks.map(mark => mark.written).join(""))
+  shown = marks.map(mark => mark.shown).join("")
+  var cell = if shown.get(0) is some('=' | '+' | '-' | '@') { "'" + shown } else { shown }
+  if cell.has(',') or cell.has('"') { cell = `"` + cell.replace(`"`, `""`) + `"` }
+
+  entry = named_entry(`"WORD"`, `"WORD"`)
+  overflowing = entry.replace("30.00", "9e14").replace("10.00", "9e14").replace("0.9137", "150")
+  runs: List<(Str, Text)> = [
+    ("settle", entry),
+    ("audit --tries 1", entry),
+    ("reconcile", entry),
+    ("reconcile --totals", entry),
+    ("settle", "{entry}, {entry}"),
+    ("settle", named_entry(`"WORD"`, `""`, [paid([("1", "1")])])),
+    ("reconcile", named_entry(`"WORD"`, `""`, [paid([("1", "1")])])),
+    ("reconcile", named_entry(`"WORD"`, `""`, [corrections([("-1", "0")])])),
+    ("audit", overflowing.replace("EUR", "JPY").replace("0.30", "40")),
+  ]
+
+  with_tool(() => {
+    for (command, orders) in runs {
+      input = input_of("full_refund", [orders])
+      plain = run_command(command, input: input)
+      expect (plain.stdout + plain.stderr).contains("WORD")
+      in_output = if command.starts_with("reconcile") { cell[..] } else { shown[..] }
+      expect run_command(command, input: input.replace(`"WORD"`, written)) == CommandResult {
+        exit_code: plain.exit_code,
+        stdout: plain.stdout.replace("WORD", in_output),
+        stderr: plain.stderr.replace("WORD", shown),
+      }
+    }
   })
 }
 

@@ -40,10 +40,23 @@ fn total_line(total: Total) -> Text {
   "{field(total.account.seller)},{currency},{columns}\n"
 }
 
+// Whether this UTF-8 has any of U+0000 to U+001F, or of U+007F to U+009F.
+spec fn has_control(bytes: [u8]) -> Bool {
+  any at, byte in bytes {
+    byte < 0x20 or byte == 0x7f or (at > 0 and bytes[at - 1] == 0xc2 and byte < 0xa0)
+  }
+}
+
 const needs_quotes = ascii_set(",\"\r\n")
 
 // The csv library would also quote a field that starts with a byte-order mark.
 fn field(text: Str) -> Text {
+  claim not has_control(result)
+
+  // A spreadsheet takes off any quotes, and then looks at the first character.
+  spec first = if result.starts_with(`"`) { result.get(1) } else { result.get(0) }
+  claim first is not some('=' | '+' | '-' | '@')
+
   if text.find_in(needs_quotes) is none { text } else { `"` + text.replace(`"`, `""`) + `"` }
 }
 
