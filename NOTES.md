@@ -21,9 +21,10 @@
 15. An order's rows never add up to a charge on the buyer.
 16. A return fee is taken only once for an order. All of it comes off the first piece, if that piece gives the buyer as much.
 17. A return fee never changes what the seller pays or is left with.
-18. Apart from the limits on corrections and which ids are repeats, an order with no return fee gets just the answers that it got before there were any fees.
+18. Apart from the limits on corrections, which ids are repeats, and how ids and names are printed, an order with no return fee gets just the answers that it got before there were any fees.
 19. An order's rows never give the buyer, or take from the seller, more than its whole refund comes to, whatever is in `corrections`.
 20. Rows that are recorded rightly are never refused for their amounts, even once a fee is added or raised.
+21. No id or name is printed with a control character, or begins a cell as a formula.
 
 ## Other rules
 - A refund is converted at the sale's rate, never at a later one.
@@ -38,7 +39,9 @@
 - "Shipping refunded early" is what the old function paid, in hundredths. "Shipping not refunded" is what was owed, and includes shipping that it rounds to nothing.
 - "Commission over-returned" counts only what exceeds the whole sale's commission. A smaller excess on a partial refund is only part of the seller's gain or loss, where the conversion's error can cancel it.
 - If a piece overflows the old function's cents, it books nothing for that piece or any later one. So `reconcile` accepts those only as the new function's, and still accepts what it booked for earlier ones.
-- In `reconcile`'s output, a line break is a line feed or a carriage return. Ids and names are printed as they were written, and sellers whose names differ in any way are totaled apart.
+- Sellers whose names differ in any way are totaled apart, even if they're printed alike. A backslash or a `'` in an id or a name is printed as it is.
+- A direction mark or a Unicode line separator in an id is shown as U+FFFD in a statement or an audit, and is escaped in a message. `reconcile`'s tables have it as it was written.
+- If an order has another fault as well as too large a return fee, the other is reported.
 
 The owner has decided these:
 - The old function is payouts/refund.go, as reconstructed from the spec, with its two faults and no others. It rounds every amount to hundredths, so it books fractions of a yen and drops a dinar's third place.

@@ -8,6 +8,7 @@ import io
 import json
 import system
 import ./audit { Audit }
+import ./names
 import ./old_refund { OldRefund }
 import ./orders { Order }
 import ./payments
@@ -114,8 +115,9 @@ fn run(command: Command) -> u8 {
   }
 }
 
+// Every message is printed here, so none can have an id's control characters.
 fn report_error(exit_code: u8, message: Str) -> u8 {
-  io.report(exit_code, "refunds: {system.unquoted_line(message)}")
+  io.report(exit_code, "refunds: {system.unquoted_line(names.escaped(message))}")
 }
 
 fn main() -> u8 {

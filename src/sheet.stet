@@ -1,4 +1,5 @@
 // What `reconcile` prints: CSV for the payouts team.
+import ./names { has_control }
 import ./orders { Order }
 import ./reconcile { Row, stays_within_refund }
 import ./totals { Total }
@@ -9,13 +10,14 @@ pub fn of_rows(orders: [Order]) -> Text {
 
   var sheet = "order,seller,entry,to_buyer,buyer_currency,from_seller,seller_currency,overpaid\n"
   for order in orders {
-    for row in reconcile.rows(order) { sheet.add(row_line(order, row)) }
+    id_and_seller = "{field(order.id)},{field(order.seller_name)}"
+    for row in reconcile.rows(order) { sheet.add(row_line(order, id_and_seller, row)) }
   }
 
   sheet
 }
 
-fn row_line(order: Order, row: Row) -> Text {
+fn row_line(order: Order, id_and_seller: Str, row: Row) -> Text {
   entry: Text = match row.entry {
     :piece(number) => "{number}"
     :correction => "correction"
@@ -24,7 +26,7 @@ fn row_line(order: Order, row: Row) -> Text {
   to_buyer = "{order.buyer.format(row.to_buyer)},{order.buyer}"
   from_seller = "{order.seller.format(row.from_seller)},{order.seller}"
   overpaid = order.buyer.format(row.overpaid)
-  "{field(order.id)},{field(order.seller_name)},{entry},{to_buyer},{from_seller},{overpaid}\n"
+  "{id_and_seller},{entry},{to_buyer},{from_seller},{overpaid}\n"
 }
 
 pub fn of_totals(orders: [Order]) -> Text {
@@ -40,14 +42,8 @@ fn total_line(total: Total) -> Text {
   "{field(total.account.seller)},{currency},{columns}\n"
 }
 
-// Whether this UTF-8 has any of U+0000 to U+001F, or of U+007F to U+009F.
-spec fn has_control(bytes: [u8]) -> Bool {
-  any at, byte in bytes {
-    byte < 0x20 or byte == 0x7f or (at > 0 and bytes[at - 1] == 0xc2 and byte < 0xa0)
-  }
-}
-
-const needs_quotes = ascii_set(",\"\r\n")
+const starts_formula = ascii_set("=+-@")
+const needs_quotes = ascii_set(",\"")
 
 // The csv library would also quote a field that starts with a byte-order mark.
 fn field(text: Str) -> Text {
@@ -57,9 +53,11 @@ fn field(text: Str) -> Text {
   spec first = if result.starts_with(`"`) { result.get(1) } else { result.get(0) }
   claim first is not some('=' | '+' | '-' | '@')
 
-  if text.find_in(needs_quotes) is none { text } else { `"` + text.replace(`"`, `""`) + `"` }
+  var cell = names.escaped(text)
+  if cell.get(0) is some(byte) and starts_formula.has(byte) { cell = "'" + cell }
+  if cell.find_in(needs_quotes) is none { cell } else { `"` + cell.replace(`"`, `""`) + `"` }
 }
 
-expect field("") == "" and field(" a'b;\t=é ") == " a'b;\t=é " and field("\u{feff}a") == "\u{feff}a"
+expect field("") == "" and field(" a'b;=é ") == " a'b;=é " and field("\u{feff}a") == "\u{feff}a"
 expect field(`a, "b"`) == `"a, ""b"""` and field("a,") == `"a,"` and field(`"`) == `""""`
-expect field("a\nb") == "\"a\nb\"" and field("a\r") == "\"a\r\""
+expect field("a\nb") == `a\u000ab` and field("a\r") == `a\u000d` and field("\t=") == `\u0009=`

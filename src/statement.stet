@@ -2,11 +2,13 @@
 import printf
 import unicode
 import ./entitlement { Reversal }
+import ./names
 import ./orders { Order }
 import ./payments { all_agree }
 
 pub fn heading(order: Order) -> Text {
-  id = printf.replace_control_chars(order.id)
+  // Direction marks and line separators could disturb a statement too.
+  id = printf.replace_control_chars(names.escaped(order.id))
   rate = order.rate.text().without_trailing_zeros()
   refunded = order.buyer.format(order.refund.total)
   goods = order.buyer.format(order.refund.sale.terms.goods)

@@ -11,6 +11,7 @@ import subprocess
 from fractions import Fraction
 
 PLACES = {"JPY": 0, "USD": 2, "KWD": 3, "CLF": 4, "KRW": 0, "EUR": 2, "BHD": 3, "UYW": 4}
+SELLERS = ["", "Ada", "ada", "Ada B", 'Sato, "Ken"', "a\nb", "\uff21", "\U0001f600", "=a,b", "\x9b2K"]
 NEVER = 2  # No refund reaches twice the goods.
 
 # Each condition, with the share of the goods that it needs.
@@ -326,7 +327,7 @@ def partly_paid(rng, order, condition):
     ]
     units = [10**places for places in places_of(order)]
     order = order | {
-        "seller": rng.choice(["", "Ada", "ada", "Ada B", 'Sato, "Ken"', "a\nb", "\uff21", "\U0001f600"]),
+        "seller": rng.choice(SELLERS),
         "paid": as_json(paid[: rng.randint(0, len(paid))]),
     }
     corrections = [
@@ -387,9 +388,14 @@ def rows_due(order, needed):
     return rows + [("correction", *correction)] * any(correction)
 
 
+def harmless(name):
+    name = re.sub("[\x00-\x1f\x7f-\x9f]", lambda found: f"\\u{ord(found[0]):04x}", name)
+    return "'" + name if name.startswith(tuple("=+-@")) else name
+
+
 def csv_text(header, lines):
     def field(text):
-        return '"' + text.replace('"', '""') + '"' if re.search('[,"\r\n]', text) else text
+        return '"' + text.replace('"', '""') + '"' if re.search('[,"]', text) else text
 
     return header + "\n" + "".join(",".join(map(field, line)) + "\n" for line in lines)
 
@@ -402,13 +408,14 @@ def check_sheets(orders, condition):
         buyer, seller = order["buyer_currency"], order["seller_currency"]
         for entry, to_buyer, from_seller, overpaid in rows:
             amounts = [shown(to_buyer, buyer), buyer, shown(from_seller, seller), seller]
-            lines.append([order["id"], order["seller"], str(entry), *amounts, shown(overpaid, buyer)])
+            names = [harmless(order["id"]), harmless(order["seller"])]
+            lines.append([*names, str(entry), *amounts, shown(overpaid, buyer)])
             totals[order["seller"], seller][entry == "correction"] += from_seller
 
     header = "order,seller,entry,to_buyer,buyer_currency,from_seller,seller_currency,overpaid"
     assert run(["reconcile"], orders, condition) == (0, csv_text(header, lines), ""), orders
     lines = [
-        [name, code, *(shown(amount, code) for amount in [*sums, sum(sums)])]
+        [harmless(name), code, *(shown(amount, code) for amount in [*sums, sum(sums)])]
         for (name, code), sums in sorted(totals.items())
     ]
     expected = csv_text("seller,currency,pieces,corrections,from_seller", lines)
