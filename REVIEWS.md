@@ -38,3 +38,6 @@ None of these breaks a rule, but each could hurt. The order is samples/thirds.js
 10. **An order that's listed again with a stray space is refunded twice.** With the ids `"A-1001"`, `"A-1001 "` and `"a-1001"`, `reconcile` lists 35.00 USD for each, and exits with 0. Should ids that differ only in case or in spaces at their ends count as repeats?
 11. **`--totals` nets all the orders with no `seller` against each other.** If one is owed a correction of 0.02 EUR and another owes a piece of 8.23, the only line is `,EUR,8.23,-0.02,8.21`, though they may be different sellers'. And `Zoë` has two lines that look the same, if its `ë` is written once as one code point and once as two. Should `--totals` need a name on each order?
 12. **`audit` can pass an order on which the old function books fractions of a yen.** Take JPY on both sides at a rate of 1, goods of 1000, no shipping or kept fees, and pieces of 333, 333 and 334. Every line says "the same", it "went wrong on 0 of 1 order", and the exit code is 0, since the totals agree. But the old function takes 299.70 JPY for piece 1, which can't be paid, and which `settle` refuses. Should an amount that can't be paid be a harm of its own?
+
+## 2027-01-09, what the owner decided
+Cases 1 to 4, 9 and 10 were settled by the ticket "Stop slips in the input from moving money", and README.md has the rules. The other cases stay as they are.

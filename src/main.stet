@@ -94,6 +94,10 @@ fn run_reconcile(file: cli.File?, options: ReconcileOptions) -> u8 {
   claim before sheet.of_rows(listed) { payments.check_allowing_old(listed) returned _ }
   claim before sheet.of_totals(listed) { payments.check_allowing_old(listed) returned _ }
 
+  // Nor for one whose corrections are too large.
+  claim before sheet.of_rows(listed) { reconcile.check_corrections(listed) returned _ }
+  claim before sheet.of_totals(listed) { reconcile.check_corrections(listed) returned _ }
+
   all_orders = read_orders(file)
   payments.check_allowing_old(all_orders) catch mismatch {
     fail Failure.bad_input(mismatch.message())
