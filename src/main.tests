@@ -2,37 +2,10 @@
 import json
 import server/scenarios { CommandResult, run_command }
 
-const thirds: Str = embed "../samples/thirds.json"
+pub const thirds_json: Str = embed "../samples/thirds.json"
 
-fn with_tool(scene: fn()) {
-  scenarios.run(main, autostart: false, files: [("thirds.json", thirds)], scene)
-}
-
-const thirds_statement = """
-  Order A-1001: 30.00 of 30.00 USD refunded, at 0.9137 EUR per USD
-  piece  goods  shipping  to buyer  converted  commission  from seller
-           USD       USD       USD        EUR         EUR          EUR
-  1      10.00      0.00     10.00       9.14        0.91         8.23
-  2      10.00      0.00     10.00       9.13        0.92         8.21
-  3      10.00      5.00     15.00      13.71        0.91        12.80
-  total  30.00      5.00     35.00      31.98        2.74        29.24
-  The seller was paid 28.94 EUR, and is left with -0.30.
-  The marketplace keeps 0.00 of commission and 0.30 of other fees.
-
-  """
-
-test "settle reads a file or standard input" with scenarios {
-  with_tool(() => {
-    expect run_command("settle thirds.json") == CommandResult { stdout: thirds_statement }
-    expect run_command("settle", input: thirds) == CommandResult { stdout: thirds_statement }
-  })
-}
-
-test "an order's id can't add lines or escapes to a statement" with scenarios {
-  with_tool(() => {
-    printed = run_command("settle", input: thirds.replace("A-1001", `A\n\u001b[2J`)).stdout
-    expect printed.lines().size == thirds_statement.lines().size and not printed.has(27)
-  })
+pub fn with_tool(scene: fn()) {
+  scenarios.run(main, autostart: false, files: [("thirds.json", thirds_json)], scene)
 }
 
 test "audit reports each harm, and exits with 1" with scenarios {
@@ -95,7 +68,7 @@ test "audit says when an order overflows the old function" with scenarios {
   })
 }
 
-fn refunding(pieces: Str) -> Text { thirds.replace("10.00, 10.00, 10.00", pieces) }
+fn refunding(pieces: Str) -> Text { thirds_json.replace("10.00, 10.00, 10.00", pieces) }
 
 fn refusal(message: Str) -> CommandResult {
   CommandResult { exit_code: 2, stderr: "refunds: {message}\n" }
@@ -142,91 +115,6 @@ fn thirds_entry(more: [Text]) -> Text { euro_entry("10.00, 10.00, 10.00", more) 
 
 fn paid_with_shipping() -> Text { paid([("15.00", "12.80")]) }
 
-fn settle_under_full_refund(orders: [Text]) -> CommandResult {
-  run_command("settle", input: input_of("full_refund", orders))
-}
-
-test "settle refuses a change of policy that would refund shipping twice" with scenarios {
-  with_tool(() => {
-    expect settle_under_full_refund([thirds_entry([paid_with_shipping()])]) == refusal(
-      "order A-1001: piece 1 was paid as 15.00 USD and 12.80 EUR, but comes to 10.00 USD and 8.23 EUR"
-    )
-  })
-}
-
-test "settle refuses an edited rate, and prints none of the orders before it" with scenarios {
-  edited = thirds_entry([paid([("10.00", "8.23"), ("10.00", "8.21")])]).replace("0.9137", "0.9141")
-  with_tool(() => {
-    expect settle_under_full_refund([yen_entry([]), edited]) == refusal(
-      "order A-1001: piece 2 was paid as 10.00 USD and 8.21 EUR, but comes to 10.00 USD and 8.22 EUR"
-    )
-  })
-}
-
-test "settle names the first piece that differs, of the first order that has one" with scenarios {
-  yen = yen_entry([("20", "2614"), ("9.98", "1306"), ("0", "0")])
-  with_tool(() => {
-    expect settle_under_full_refund([yen, thirds_entry([paid_with_shipping()])]) == refusal(
-      "order B-2002: piece 2 was paid as 9.98 USD and 1306 JPY, but comes to 9.99 USD and 1306 JPY"
-    )
-  })
-}
-
-test "a bad order is reported ahead of an earlier payment that differs" with scenarios {
-  orders = [thirds_entry([paid_with_shipping()]), yen_entry([("20.00", "2613.975")])]
-  with_tool(() => {
-    expect settle_under_full_refund(orders)
-      == refusal("order B-2002: from_seller has more decimal places than JPY does")
-  })
-}
-
-test "settle refuses a fraction of a yen like any difference, and shows it in full" with scenarios {
-  yen = yen_entry([("20.00", "2613.97")])
-  with_tool(() => {
-    expect settle_under_full_refund([yen]) == refusal(
-      "order B-2002: piece 1 was paid as 20.00 USD and 2613.97 JPY, but comes to 20.00 USD and 2614 JPY"
-    )
-
-    expect settle_under_full_refund([thirds_entry([paid_with_shipping()]), yen]) == refusal(
-      "order A-1001: piece 1 was paid as 15.00 USD and 12.80 EUR, but comes to 10.00 USD and 8.23 EUR"
-    )
-  })
-}
-
-test "an order that stays on its first condition is settled as it was paid" with scenarios {
-  expected = """
-    Order A-1001: 30.00 of 30.00 USD refunded, at 0.9137 EUR per USD
-    piece  goods  shipping  to buyer  converted  commission  from seller
-             USD       USD       USD        EUR         EUR          EUR
-    1      10.00      5.00     15.00      13.71        0.91        12.80
-    2      10.00      0.00     10.00       9.13        0.92         8.21
-    3      10.00      0.00     10.00       9.14        0.91         8.23
-    total  30.00      5.00     35.00      31.98        2.74        29.24
-    The seller was paid 28.94 EUR, and is left with -0.30.
-    The marketplace keeps 0.00 of commission and 0.30 of other fees.
-
-    Order B-2002: 59.99 of 59.99 USD refunded, at 149.37 JPY per USD
-    piece  goods  shipping  to buyer  converted  commission  from seller
-             USD       USD       USD        JPY         JPY          JPY
-    1      20.00      0.00     20.00       2987         373         2614
-    2       9.99      0.00      9.99       1493         187         1306
-    3      30.00      4.99     34.99       5226         560         4666
-    total  59.99      4.99     64.98       9706        1120         8586
-    The seller was paid 8546 JPY, and is left with -40.
-    The marketplace keeps 0 of commission and 40 of other fees.
-
-    """
-
-  orders = [
-    thirds_entry([own_any_refund, paid_with_shipping()]),
-    yen_entry([("20", "2614"), ("9.99", "1306")]),
-  ]
-
-  with_tool(() => {
-    expect settle_under_full_refund(orders) == CommandResult { stdout: expected }
-  })
-}
-
 test "audit follows an order's own condition, and doesn't compare its payments" with scenarios {
   expected = """
     Order A-1001: 0.07 of 30.00 USD refunded, at 0.9137 EUR per USD
@@ -255,13 +143,6 @@ const sato = `"seller": "Sato, \"Ken\""`
 fn old_yen_entry(more: [Text]) -> Text {
   yen_entry([("20.00", "2613.97"), ("9.92", "1296.53")])
     .replace("9.99, 30.00]", "9.92]" + more.map(field => ", {field}").join(""))
-}
-
-test "settle makes no use of a seller or of corrections" with scenarios {
-  entry = thirds_entry([ada, paid([("10.00", "8.23")]), corrections([("-1.00", "0.02")])])
-  with_tool(() => {
-    expect settle_under_full_refund([entry]) == CommandResult { stdout: thirds_statement }
-  })
 }
 
 test "nor does audit, which accepts a fraction of a yen" with scenarios {
@@ -305,35 +186,9 @@ test "each command refuses one currency at a rate other than 1" with scenarios {
   })
 }
 
-test "one currency is settled at 1, however that's written" with scenarios {
-  expected = """
-    Order A-1001: 15.00 of 30.00 USD refunded, at 1 USD per USD
-    piece  goods  shipping  to buyer  converted  commission  from seller
-             USD       USD       USD        USD         USD          USD
-    1      14.99      0.00     14.99      14.99        1.50        13.49
-    2       0.01      5.00      5.01       5.01        0.00         5.01
-    total  15.00      5.00     20.00      20.00        1.50        18.50
-    The seller was paid 31.70 USD, and is left with 13.20.
-    The marketplace keeps 1.50 of commission and 0.30 of other fees.
-
-    """
-
-  more: List<Text> = [
-    `"refund_shipping": {"at_least_percent": 50}`,
-    paid([("14.99", "13.49"), ("5.01", "5.01")]),
-  ]
-
-  rate = each("1", "1.000", "1.00000000000000000000", "1e0", "10E-1", "0.01e+2")
-  entry = in_dollars(euro_entry("14.99, 0.01", more), rate)
-  with_tool(() => {
-    expect run_command("settle", input: input_of("never", [entry]))
-      == CommandResult { stdout: expected }
-  })
-}
-
 fn with_id(entry: Str, id: Str) -> Text { entry.replace("A-1001", id) }
 
-// What the old function paid for the sample's first two thirds, and any later payments.
+// What the old function paid for the sample's first two thirds_json, and any later payments.
 fn old_thirds(later: [(Str, Str)] = []) -> Text {
   paid([("10.00", "8.23"), ("10.00", "8.23")] + later)
 }
@@ -496,15 +351,6 @@ test "--totals always has a header, and quotes a name that needs it" with scenar
 
 const label_fee = `"return_fee": 4.50`
 
-test "settle compares a payment with what's left after the return fee" with scenarios {
-  with_tool(() => {
-    expect settle_under_full_refund([thirds_entry([ada, label_fee, paid([("10.00", "8.23")])])])
-      == refusal(
-        "order A-1001: piece 1 was paid as 10.00 USD and 8.23 EUR, but comes to 5.50 USD and 8.23 EUR"
-      )
-  })
-}
-
 test "reconcile takes the return fee once, and corrects the old function for it" with scenarios {
   orders = [
     euro_entry("10.00, 10.00", [ada, label_fee]),
@@ -576,107 +422,6 @@ test "a return fee has to fit the buyer's currency" with scenarios {
   with_tool(() => {
     expect reconcile_under_full_refund([half_yen_entry("700.50")])
       == refusal("order Y-4004: return_fee has more decimal places than JPY does")
-  })
-}
-
-test "settle shows a return fee in a column of its own" with scenarios {
-  expected = """
-    Order A-1001: 30.00 of 30.00 USD refunded, at 0.9137 EUR per USD
-    piece  goods  shipping  return fee  to buyer  converted  commission  from seller
-             USD       USD         USD       USD        EUR         EUR          EUR
-    1      10.00      0.00        4.50      5.50       9.14        0.91         8.23
-    2      10.00      0.00        0.00     10.00       9.13        0.92         8.21
-    3      10.00      5.00        0.00     15.00      13.71        0.91        12.80
-    total  30.00      5.00        4.50     30.50      31.98        2.74        29.24
-    The seller was paid 28.94 EUR, and is left with -0.30.
-    The marketplace keeps 0.00 of commission and 0.30 of other fees.
-
-    """
-
-  orders = [thirds_entry([ada, label_fee])]
-  with_tool(() => {
-    expect settle_under_full_refund(orders) == CommandResult { stdout: expected }
-  })
-}
-
-test "the return fee is in the buyer's currency, and has no commission" with scenarios {
-  expected = """
-    Order C-3003: 8.228 of 12.345 KWD refunded, at 3.2573 USD per KWD
-    piece  goods  shipping  return fee  to buyer  converted  commission  from seller
-             KWD       KWD         KWD       KWD        USD         USD          USD
-    1      4.114     1.500       0.755     4.859      18.29        1.07        17.22
-    2      4.114     0.000       0.000     4.114      13.40        1.07        12.33
-    total  8.228     1.500       0.755     8.973      31.69        2.14        29.55
-    The seller was paid 41.58 USD, and is left with 12.03.
-    The marketplace keeps 1.08 of commission and 0.30 of other fees.
-
-    Order Y-4004: 4000 of 8000 JPY refunded, at 1 JPY per JPY
-    piece  goods  shipping  return fee  to buyer  converted  commission  from seller
-             JPY       JPY         JPY       JPY        JPY         JPY          JPY
-    1       4000       600         700      3900       4600         500         4100
-    total   4000       600         700      3900       4600         500         4100
-    The seller was paid 7600 JPY, and is left with 3500.
-    The marketplace keeps 500 of commission and 0 of other fees.
-
-    """
-
-  dinars = `{"id": "C-3003", "buyer_currency": "KWD", "seller_currency": "USD", "rate": 3.2573, `
-    + `"goods": 12.345, "shipping": 1.500, "commission_percent": 8, "kept_fees": 0.30, `
-    + `"return_fee": 0.755, "refund_shipping": "any_refund", "refund": [4.114, 4.114], `
-    + paid([("4.859", "17.22")])
-    + "}"
-  orders = [dinars, half_yen_entry("700")]
-  with_tool(() => {
-    expect settle_under_full_refund(orders) == CommandResult { stdout: expected }
-  })
-}
-
-test "a return fee of zero has no column, and none is taken without a piece" with scenarios {
-  expected = """
-    Order A-1002: 10.00 of 30.00 USD refunded, at 0.9137 EUR per USD
-    piece  goods  shipping  to buyer  converted  commission  from seller
-             USD       USD       USD        EUR         EUR          EUR
-    1      10.00      0.00     10.00       9.14        0.91         8.23
-    total  10.00      0.00     10.00       9.14        0.91         8.23
-    The seller was paid 28.94 EUR, and is left with 20.71.
-    The marketplace keeps 1.83 of commission and 0.30 of other fees.
-
-    Order A-1003: 0.00 of 30.00 USD refunded, at 0.9137 EUR per USD
-    piece  goods  shipping  return fee  to buyer  converted  commission  from seller
-             USD       USD         USD       USD        EUR         EUR          EUR
-    total   0.00      0.00        0.00      0.00       0.00        0.00         0.00
-    The seller was paid 28.94 EUR, and is left with 28.94.
-    The marketplace keeps 2.74 of commission and 0.30 of other fees.
-
-    """
-
-  orders = [
-    with_id(euro_entry("10.00", [ada, `"return_fee": 0`]), "A-1002"),
-    with_id(euro_entry("", [ada, label_fee]), "A-1003"),
-  ]
-
-  with_tool(() => {
-    expect settle_under_full_refund(orders) == CommandResult { stdout: expected }
-  })
-}
-
-test "settle shows what each piece takes of a return fee that's more than the first"
-    with scenarios {
-  expected = """
-    Order A-1001: 13.00 of 30.00 USD refunded, at 0.9137 EUR per USD
-    piece  goods  shipping  return fee  to buyer  converted  commission  from seller
-             USD       USD         USD       USD        EUR         EUR          EUR
-    1       3.00      0.00        3.00      0.00       2.74        0.27         2.47
-    2      10.00      0.00        1.50      8.50       9.14        0.92         8.22
-    total  13.00      0.00        4.50      8.50      11.88        1.19        10.69
-    The seller was paid 28.94 EUR, and is left with 18.25.
-    The marketplace keeps 1.55 of commission and 0.30 of other fees.
-
-    """
-
-  orders = [euro_entry("3.00, 10.00", [label_fee, paid([("0.00", "2.47")])])]
-  with_tool(() => {
-    expect settle_under_full_refund(orders) == CommandResult { stdout: expected }
   })
 }
 
@@ -754,7 +499,7 @@ test "settle and audit don't check the size of corrections" with scenarios {
   input = input_of("full_refund", [thirds_entry([corrections([("-450", "450")])])])
   command = each("settle", "audit --tries 9")
   with_tool(() => {
-    expect run_command(command, input: input) == run_command(command, input: thirds)
+    expect run_command(command, input: input) == run_command(command, input: thirds_json)
   })
 }
 
@@ -945,9 +690,9 @@ test "bad input prints only a message" with scenarios {
   with_tool(() => {
     expect run_command("audit --tries 0").exit_code == 2
     expect run_command("settle x") == refusal(`"x": no such file or folder`)
-    expect run_command("settle", input: thirds.replace("[10.00", "[10.01"))
+    expect run_command("settle", input: thirds_json.replace("[10.00", "[10.01"))
       == refusal("order A-1001: the refund comes to more than the goods")
-    expect run_command("settle", input: thirds.replace("EUR", "ERU"))
+    expect run_command("settle", input: thirds_json.replace("EUR", "ERU"))
       == refusal(`"orders[0].seller_currency": must be an ISO 4217 currency code, such as USD`)
   })
 }
