@@ -8,68 +8,6 @@ pub fn with_tool(scene: fn()) {
   scenarios.run(main, autostart: false, files: [("thirds.json", thirds_json)], scene)
 }
 
-test "audit reports each harm, and exits with 1" with scenarios {
-  // At once, 0.07 converts to 0.06, less 0.01. Apart, 0.03 and 0.04 convert to 0.07, less nothing.
-  expected = """
-    Order A-1001: 0.07 of 30.00 USD refunded, at 0.9137 EUR per USD
-    New, on any split: buyer gets 0.07 USD, seller pays 0.05 EUR
-    Old, at once:      the same
-    Old, as given:     seller loses 0.02 EUR
-    Old, on 7 splits (all that --max-pieces allows):
-                    splits     worst  pieces
-      seller loses       4  0.02 EUR  0.03 + 0.04
-
-    The old function went wrong on 1 of 1 order.
-
-    """
-
-  with_tool(() => {
-    expect run_command("audit --max-pieces 2", input: refunding("0.04, 0.03"))
-      == CommandResult { exit_code: 1, stdout: expected }
-  })
-}
-
-test "audit finds shipping that's refunded just below a threshold" with scenarios {
-  input = `{"policy": {"refund_shipping": {"at_least_percent": 50}}, "orders": [{"id": "K", `
-    + `"buyer_currency": "KWD", "seller_currency": "USD", "rate": 3.2573, "goods": 1200, `
-    + `"shipping": 5, "commission_percent": 10, "refund": [1200]}]}`
-  with_tool(() => {
-    rows = run_command(each("audit", "audit --tries 5"), input: input).stdout
-      .lines()
-      .map(line => line.words().list().join(" "))
-    expect rows.has("shipping refunded early 1 5.000 KWD 599.999 + 600.001")
-  })
-}
-
-test "--seed chooses the sample" with scenarios {
-  with_tool(() => {
-    sample = run_command("audit thirds.json --tries 200").stdout
-    expect run_command("audit thirds.json --tries 200 --seed 1").stdout == sample
-    expect run_command("audit thirds.json --tries 200 --seed 2").stdout != sample
-  })
-}
-
-test "audit exits with 0 if it finds nothing" with scenarios {
-  with_tool(() => {
-    whole = run_command("audit --max-pieces 1", input: refunding("30"))
-    expect whole.exit_code == 0 and whole.stdout.ends_with("on 0 of 1 order.\n")
-    empty = run_command("audit", input: refunding(""))
-    expect empty.exit_code == 0 and empty.stdout.contains("There's nothing to split.")
-  })
-}
-
-test "audit says when an order overflows the old function" with scenarios {
-  huge = refunding("9e14").replace("30.00", "9e14").replace("0.9137", "150")
-  input = huge.replace("EUR", "JPY").replace("0.30", "40")
-  with_tool(() => {
-    expect run_command("settle", input: input).exit_code == 0
-    expect run_command("audit", input: input)
-      == refusal("order A-1001: the old function failed: an amount is too large")
-  })
-}
-
-fn refunding(pieces: Str) -> Text { thirds_json.replace("10.00, 10.00, 10.00", pieces) }
-
 fn refusal(message: Str) -> CommandResult {
   CommandResult { exit_code: 2, stderr: "refunds: {message}\n" }
 }
@@ -115,27 +53,6 @@ fn thirds_entry(more: [Text]) -> Text { euro_entry("10.00, 10.00, 10.00", more) 
 
 fn paid_with_shipping() -> Text { paid([("15.00", "12.80")]) }
 
-test "audit follows an order's own condition, and doesn't compare its payments" with scenarios {
-  expected = """
-    Order A-1001: 0.07 of 30.00 USD refunded, at 0.9137 EUR per USD
-    New, on any split: buyer gets 5.07 USD, seller pays 4.62 EUR
-    Old, at once:      the same
-    Old, as given:     seller loses 0.02 EUR
-    Old, on 63 splits (all that --max-pieces allows):
-                    splits     worst  pieces
-      seller loses      60  0.02 EUR  0.03 + 0.04
-
-    The old function went wrong on 1 of 1 order.
-
-    """
-
-  entry = euro_entry("0.04, 0.03", [own_any_refund, paid([("5.04", "4.61"), ("0.03", "0.03")])])
-  with_tool(() => {
-    expect run_command("audit", input: input_of("never", [entry]))
-      == CommandResult { exit_code: 1, stdout: expected }
-  })
-}
-
 const ada = `"seller": "Ada"`
 const sato = `"seller": "Sato, \"Ken\""`
 
@@ -143,27 +60,6 @@ const sato = `"seller": "Sato, \"Ken\""`
 fn old_yen_entry(more: [Text]) -> Text {
   yen_entry([("20.00", "2613.97"), ("9.92", "1296.53")])
     .replace("9.99, 30.00]", "9.92]" + more.map(field => ", {field}").join(""))
-}
-
-test "nor does audit, which accepts a fraction of a yen" with scenarios {
-  expected = """
-    Order B-2002: 29.92 of 59.99 USD refunded, at 149.37 JPY per USD
-    New, on any split: buyer gets 29.92 USD, seller pays 3910 JPY
-    Old, at once:      seller loses 0.51 JPY
-    Old, as given:     seller loses 0.5 JPY
-    Old, on 1 split (all that --max-pieces allows):
-                    splits     worst  pieces
-      seller loses       1  0.51 JPY  29.92
-
-    The old function went wrong on 1 of 1 order.
-
-    """
-
-  entry = old_yen_entry([sato, corrections([("0.00", "-1")])])
-  with_tool(() => {
-    expect run_command("audit --max-pieces 1", input: input_of("full_refund", [entry]))
-      == CommandResult { exit_code: 1, stdout: expected }
-  })
 }
 
 test "each command refuses more payments than pieces" with scenarios {
@@ -385,27 +281,6 @@ test "reconcile never charges a buyer for a return fee that's more than a piece"
       "A-1002,Ada,2,8.50,USD,8.22,EUR,0.00",
       "A-1003,Ada,correction,0.00,USD,0.00,EUR,3.00",
     ])
-  })
-}
-
-test "audit shows the return fee as the buyer's gain" with scenarios {
-  expected = """
-    Order A-1001: 30.00 of 30.00 USD refunded, at 0.9137 EUR per USD
-    New, on any split: buyer gets 30.50 USD, seller pays 29.24 EUR
-    Old, at once:      buyer gains 4.50 USD
-    Old, as given:     seller loses 0.02 EUR, buyer gains 4.50 USD
-    Old, on 1 split (all that --max-pieces allows):
-                   splits     worst  pieces
-      buyer gains       1  4.50 USD  30.00
-
-    The old function went wrong on 1 of 1 order.
-
-    """
-
-  input = input_of("full_refund", [thirds_entry([ada, label_fee])])
-  with_tool(() => {
-    expect run_command("audit --max-pieces 1", input: input)
-      == CommandResult { exit_code: 1, stdout: expected }
   })
 }
 
@@ -694,15 +569,6 @@ test "bad input prints only a message" with scenarios {
       == refusal("order A-1001: the refund comes to more than the goods")
     expect run_command("settle", input: thirds_json.replace("EUR", "ERU"))
       == refusal(`"orders[0].seller_currency": must be an ISO 4217 currency code, such as USD`)
-  })
-}
-
-test "audit refuses splits of more than a million pieces" with scenarios {
-  with_tool(() => {
-    expect run_command("audit thirds.json --tries 4 --max-pieces 1000000").exit_code == 1
-    refused = run_command("audit thirds.json --tries 4 --max-pieces 1000001")
-    expect (refused.exit_code, refused.stdout) == (2, "")
-    expect refused.stderr.contains("--max-pieces")
   })
 }
 

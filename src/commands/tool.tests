@@ -57,6 +57,13 @@ pub const yen_seller = InputOrder {
   refund: ["20.00", "9.99", "30.00"],
 }
 
+// The same order with two pieces, which the old function paid with 3910.50 JPY in all.
+pub const old_paid_yen = InputOrder {
+  ..yen_seller,
+  refund: ["20.00", "9.92"],
+  paid: [("20.00", "2613.97"), ("9.92", "1296.53")],
+}
+
 // The second order in samples/currencies.json.
 pub const dinar_buyer = InputOrder {
   id: "C-3003",
@@ -82,6 +89,16 @@ pub const all_in_yen = InputOrder {
   commission_percent: "12.5",
   refund_shipping: at_least_half,
   refund: ["4000"],
+}
+
+// Converted, its goods fit 64 bits as yen, but not as the old function's hundredths.
+pub const too_large_for_old = InputOrder {
+  ..thirds,
+  seller_currency: "JPY",
+  rate: "150",
+  goods: "9e14",
+  kept_fees: "40",
+  refund: ["9e14"],
 }
 
 // Runs the command with these orders on standard input, and `policy` as the file's condition.
