@@ -44,6 +44,20 @@ pub const thirds = InputOrder {
   refund: ["10.00", "10.00", "10.00"],
 }
 
+// The same order from a seller named Ada, with its first two pieces paid by the old function.
+pub const old_paid_two_thirds = InputOrder {
+  ..thirds,
+  seller: "Ada",
+  paid: [("10.00", "8.23"), ("10.00", "8.23")],
+}
+
+// With all three paid by the old function, which comes to 35.00 USD and 29.26 EUR.
+pub const old_paid_thirds = InputOrder {
+  ..thirds,
+  seller: "Ada",
+  paid: [("10.00", "8.23"), ("10.00", "8.23"), ("15.00", "12.80")],
+}
+
 // The first order in samples/currencies.json, refunded in full.
 pub const yen_seller = InputOrder {
   id: "B-2002",
@@ -75,6 +89,12 @@ pub const dinar_buyer = InputOrder {
   commission_percent: "8",
   kept_fees: "0.30",
   refund: ["4.114", "4.114", "4.117"],
+}
+
+// The same order, with its first two pieces paid by the old function.
+pub const old_paid_dinars = InputOrder {
+  ..dinar_buyer,
+  paid: [("4.110", "12.32"), ("4.110", "12.32")],
 }
 
 // Its one piece comes to 4600 JPY with the shipping, before any return fee.
