@@ -1,6 +1,7 @@
-// These tests run the real main on a simulated machine.
-import json
+// Runs the real main on a simulated machine. These tests are about what the commands have in
+// common, and commands/ has each one's own.
 import server/scenarios { CommandResult, run_command }
+import ./commands/tool { InputOrder, refusal, run_on, thirds, too_large_for_old }
 
 pub const thirds_json: Str = embed "../samples/thirds.json"
 
@@ -8,91 +9,69 @@ pub fn with_tool(scene: fn()) {
   scenarios.run(main, autostart: false, files: [("thirds.json", thirds_json)], scene)
 }
 
-fn refusal(message: Str) -> CommandResult {
-  CommandResult { exit_code: 2, stderr: "refunds: {message}\n" }
+// Bad input
+
+test "bad input prints only a message" with scenarios {
+  with_tool(() => {
+    expect run_command("audit --tries 0").exit_code == 2
+    expect run_command("settle x") == refusal(`"x": no such file or folder`)
+    expect run_on("settle", [InputOrder { ..thirds, refund: ["10.01", "10.00", "10.00"] }])
+      == refusal("order A-1001: the refund comes to more than the goods")
+    expect run_on("settle", [InputOrder { ..thirds, seller_currency: "ERU" }])
+      == refusal(`"orders[0].seller_currency": must be an ISO 4217 currency code, such as USD`)
+  })
 }
-
-// An input with these orders, under the policy's `condition`.
-fn input_of(condition: Str, orders: [Text]) -> Text {
-  `{"policy": {"refund_shipping": "` + condition + `"}, "orders": [` + orders.join(", ") + "]}"
-}
-
-// The order in thirds.json, with other pieces and any more fields.
-fn euro_entry(pieces: Str, more: [Text]) -> Text {
-  `{"id": "A-1001", "buyer_currency": "USD", "seller_currency": "EUR", "rate": 0.9137, `
-    + `"goods": 30.00, "shipping": 5.00, "commission_percent": 10, "kept_fees": 0.30, `
-    + `"refund": [`
-    + pieces
-    + "]"
-    + more.map(field => ", {field}").join("")
-    + "}"
-}
-
-fn paid(payments: [(Str, Str)]) -> Text { `"paid": ` + amounts_json(payments) }
-fn corrections(booked: [(Str, Str)]) -> Text { `"corrections": ` + amounts_json(booked) }
-
-fn amounts_json(payments: [(Str, Str)]) -> Text {
-  entries =
-    payments.map(((buyer, seller)) => { "\{\"to_buyer\": {buyer}, \"from_seller\": {seller}}" })
-
-  "[" + entries.join(", ") + "]"
-}
-
-fn thirds_entry(more: [Text]) -> Text { euro_entry("10.00, 10.00, 10.00", more) }
-
-const ada = `"seller": "Ada"`
 
 test "each command refuses more payments than pieces" with scenarios {
-  entry = euro_entry("10.00", [paid([("10.00", "8.23"), ("10.00", "8.21")])])
+  order = InputOrder { ..thirds, refund: ["10.00"], paid: [("10.00", "8.23"), ("10.00", "8.21")] }
   with_tool(() => {
-    expect run_command(each("settle", "audit", "reconcile"), input: input_of("full_refund", [
-      entry,
-    ])) == refusal("order A-1001: paid has more entries than the refund has pieces")
+    expect run_on(each("settle", "audit", "reconcile"), [order])
+      == refusal("order A-1001: paid has more entries than the refund has pieces")
   })
 }
-
-fn in_dollars(entry: Str, rate: Str) -> Text { entry.replace("EUR", "USD").replace("0.9137", rate) }
 
 test "each command refuses one currency at a rate other than 1" with scenarios {
-  entry = in_dollars(thirds_entry([]), each("0.9137", "1.000000000001", "2"))
-  with_tool(() => {
-    expect run_command(each("settle", "audit", "reconcile"), input: input_of("full_refund", [
-      entry,
-    ])) == refusal("order A-1001: the rate must be 1 when both currencies are the same")
-  })
-}
+  order = InputOrder {
+    ..thirds,
+    seller_currency: "USD",
+    rate: each("0.9137", "1.000000000001", "2"),
+  }
 
-fn with_id(entry: Str, id: Str) -> Text { entry.replace("A-1001", id) }
-
-test "settle and audit don't check the size of corrections" with scenarios {
-  input = input_of("full_refund", [thirds_entry([corrections([("-450", "450")])])])
-  command = each("settle", "audit --tries 9")
   with_tool(() => {
-    expect run_command(command, input: input) == run_command(command, input: thirds_json)
+    expect run_on(each("settle", "audit", "reconcile"), [order])
+      == refusal("order A-1001: the rate must be 1 when both currencies are the same")
   })
 }
 
 test "each command refuses an id that's repeated in another case, or with spaces" with scenarios {
-  input = input_of("full_refund", [thirds_entry([ada]), with_id(thirds_entry([ada]), "a-1001 ")])
+  orders = [
+    InputOrder { ..thirds, seller: "Ada" },
+    InputOrder { ..thirds, id: "a-1001 ", seller: "Ada" },
+  ]
+
   with_tool(() => {
-    expect run_command(each("settle", "audit", "reconcile"), input: input)
+    expect run_on(each("settle", "audit", "reconcile"), orders)
       == refusal("order a-1001 : it's listed twice")
   })
 }
 
 test "each command refuses a return fee that's more than the goods and shipping" with scenarios {
-  entry = thirds_entry([ada, `"return_fee": ` + each("450", "35.01")])
+  order = InputOrder { ..thirds, seller: "Ada", return_fee: each("450", "35.01") }
   with_tool(() => {
-    input = input_of("full_refund", [entry])
-    expect run_command(each("settle", "audit", "reconcile"), input: input)
+    expect run_on(each("settle", "audit", "reconcile"), [order])
       == refusal("order A-1001: return_fee is more than the goods and shipping")
   })
 }
 
-// An order with one piece. The id and the name are written as JSON.
-fn named_entry(id: Str, seller: Str, more: [Text] = []) -> Text {
-  euro_entry("10.00", [`"seller": ` + seller] + more).replace(`"A-1001"`, id)
+test "settle and audit don't check the size of corrections" with scenarios {
+  order = InputOrder { ..thirds, corrections: [("-450", "450")] }
+  command = each("settle", "audit --tries 9")
+  with_tool(() => {
+    expect run_on(command, [order]) == run_command(command, input: thirds_json)
+  })
 }
+
+// Output
 
 // Each is a character that's near an edge of the rules, with how it has to be shown.
 table Mark  | written: Str | shown: Str {
@@ -118,51 +97,42 @@ table Mark  | written: Str | shown: Str {
   quote     | `"`          | `"`
 }
 
+// A command and its orders for each output and each message that has an id or a name.
+fn runs_that_print(word: Str) -> List<(Text, List<InputOrder>)> {
+  order = InputOrder { ..thirds, id: word, seller: word, refund: ["10.00"] }
+  [
+    ("settle", [order]),
+    ("audit --tries 1", [order]),
+    ("reconcile", [order]),
+    ("reconcile --totals", [order]),
+    ("settle", [order, order]),
+    ("settle", [InputOrder { ..order, seller: "", paid: [("1", "1")] }]),
+    ("reconcile", [InputOrder { ..order, seller: "", paid: [("1", "1")] }]),
+    ("reconcile", [InputOrder { ..order, seller: "", corrections: [("-1", "0")] }]),
+    ("audit", [InputOrder { ..too_large_for_old, id: word, seller: word }]),
+  ]
+}
+
 // Whatever the id and the name, each command prints what it does for a plain word, with just that
 // word replaced.
 test "every output and message shows an id or a name safely" (marks: List<Mark>) with scenarios {
-  written = json.encode(marks.map(mark => mark.written).join(""))
+  written = marks.map(mark => mark.written).join("")
   shown = marks.map(mark => mark.shown).join("")
   var cell = if shown.get(0) is some('=' | '+' | '-' | '@') { "'" + shown } else { shown }
   if cell.has(',') or cell.has('"') { cell = `"` + cell.replace(`"`, `""`) + `"` }
 
-  entry = named_entry(`"WORD"`, `"WORD"`)
-  overflowing = entry.replace("30.00", "9e14").replace("10.00", "9e14").replace("0.9137", "150")
-  runs: List<(Str, Text)> = [
-    ("settle", entry),
-    ("audit --tries 1", entry),
-    ("reconcile", entry),
-    ("reconcile --totals", entry),
-    ("settle", "{entry}, {entry}"),
-    ("settle", named_entry(`"WORD"`, `""`, [paid([("1", "1")])])),
-    ("reconcile", named_entry(`"WORD"`, `""`, [paid([("1", "1")])])),
-    ("reconcile", named_entry(`"WORD"`, `""`, [corrections([("-1", "0")])])),
-    ("audit", overflowing.replace("EUR", "JPY").replace("0.30", "40")),
-  ]
-
+  marked_runs = runs_that_print(written)
   with_tool(() => {
-    for (command, orders) in runs {
-      input = input_of("full_refund", [orders])
-      plain = run_command(command, input: input)
+    for at, (command, orders) in runs_that_print("WORD") {
+      plain = run_on(command, orders)
       expect (plain.stdout + plain.stderr).contains("WORD")
       in_output = if command.starts_with("reconcile") { cell[..] } else { shown[..] }
-      expect run_command(command, input: input.replace(`"WORD"`, written)) == CommandResult {
+      expect run_on(command, marked_runs[at].1) == CommandResult {
         exit_code: plain.exit_code,
         stdout: plain.stdout.replace("WORD", in_output),
         stderr: plain.stderr.replace("WORD", shown),
       }
     }
-  })
-}
-
-test "bad input prints only a message" with scenarios {
-  with_tool(() => {
-    expect run_command("audit --tries 0").exit_code == 2
-    expect run_command("settle x") == refusal(`"x": no such file or folder`)
-    expect run_command("settle", input: thirds_json.replace("[10.00", "[10.01"))
-      == refusal("order A-1001: the refund comes to more than the goods")
-    expect run_command("settle", input: thirds_json.replace("EUR", "ERU"))
-      == refusal(`"orders[0].seller_currency": must be an ISO 4217 currency code, such as USD`)
   })
 }
 

@@ -126,7 +126,7 @@ pub fn run_on(command: Str, orders: [InputOrder], policy: Str = full_refund) -> 
   run_command(command, input: input_json(orders, policy))
 }
 
-pub fn input_json(orders: [InputOrder], policy: Str = full_refund) -> Text {
+fn input_json(orders: [InputOrder], policy: Str) -> Text {
   object_json([
     ("policy", object_json([("refund_shipping", policy)])),
     ("orders", list_json(orders.map(order_json))),
