@@ -63,6 +63,14 @@ test "each command refuses a return fee that's more than the goods and shipping"
   })
 }
 
+test "each command reports an order's other fault ahead of too large a return fee" with scenarios {
+  order = InputOrder { ..thirds, id: "A\n1", return_fee: "450", refund: ["20.00", "10.01"] }
+  with_tool(() => {
+    expect run_on(each("settle", "audit", "reconcile"), [order])
+      == refusal(`order A\u000a1: the refund comes to more than the goods`)
+  })
+}
+
 test "settle and audit don't check the size of corrections" with scenarios {
   order = InputOrder { ..thirds, corrections: [("-450", "450")] }
   command = each("settle", "audit --tries 9")

@@ -39,6 +39,30 @@ test "audit exits with 0 if it finds nothing" with scenarios {
   })
 }
 
+test "audit reports and counts the orders on which it finds nothing" with scenarios {
+  expected = """
+    Order A-1001: 30.00 of 30.00 USD refunded, at 0.9137 EUR per USD
+    New, on any split: buyer gets 35.00 USD, seller pays 29.24 EUR
+    Old, at once:      the same
+    Old, as given:     the same
+    Old, on 1 split (all that --max-pieces allows): the same
+
+    Order A-1002: 0.00 of 30.00 USD refunded, at 0.9137 EUR per USD
+    There's nothing to split.
+
+    The old function went wrong on 0 of 2 orders.
+
+    """
+
+  orders = [
+    InputOrder { ..thirds, refund: ["30.00"] },
+    InputOrder { ..thirds, id: "A-1002", refund: [] },
+  ]
+  with_tool(() => {
+    expect run_on("audit --max-pieces 1", orders) == CommandResult { stdout: expected }
+  })
+}
+
 test "audit follows an order's own condition, and doesn't compare its payments" with scenarios {
   expected = """
     Order A-1001: 0.07 of 30.00 USD refunded, at 0.9137 EUR per USD
@@ -105,6 +129,42 @@ test "audit shows the return fee as the buyer's gain" with scenarios {
   order = InputOrder { ..thirds, seller: "Ada", return_fee: "4.50" }
   with_tool(() => {
     expect run_on("audit --max-pieces 1", [order])
+      == CommandResult { exit_code: 1, stdout: expected }
+  })
+}
+
+test "audit reports shipping that some splits refund early and others miss" with scenarios {
+  expected = """
+    Order K-6006: 0.031 of 0.060 KWD refunded, at 3.2573 USD per KWD
+    New, on any split: buyer gets 1.536 KWD, seller pays 4.99 USD
+    Old, at once:      seller loses 0.02 USD, buyer gains 0.004 KWD
+    Old, as given:     seller loses 0.02 USD, buyer gains 0.004 KWD, shipping refunded early 1.510 KWD
+    Old, on 466 splits (all that --max-pieces allows):
+                               splits      worst  pieces
+      seller gains                 18   4.93 USD  0.003 + 0.004 + 0.024
+      seller loses                448   0.05 USD  0.005 + 0.026
+      buyer gains                 448  0.014 KWD  0.005 + 0.026
+      buyer loses                  18  1.516 KWD  0.003 + 0.004 + 0.024
+      shipping refunded early     140  1.510 KWD  0.025 + 0.006
+      shipping not refunded        18  1.505 KWD  0.003 + 0.004 + 0.024
+
+    The old function went wrong on 1 of 1 order.
+
+    """
+
+  order = InputOrder {
+    id: "K-6006",
+    buyer_currency: "KWD",
+    seller_currency: "USD",
+    rate: "3.2573",
+    goods: "0.060",
+    shipping: "1.505",
+    commission_percent: "12.5",
+    refund: ["0.029", "0.002"],
+  }
+
+  with_tool(() => {
+    expect run_on("audit --max-pieces 3", [order], policy: at_least_half)
       == CommandResult { exit_code: 1, stdout: expected }
   })
 }

@@ -197,6 +197,27 @@ test "reconcile --totals escapes names, but groups and sorts them as written" wi
   })
 }
 
+test "reconcile --totals adds up pieces and corrections under an escaped name" with scenarios {
+  orders = [
+    InputOrder { ..thirds, id: "A-1", seller: "+1", refund: ["10.00"] },
+    InputOrder { ..thirds, id: "A-2", seller: "(a)", refund: ["10.00"] },
+    InputOrder { ..thirds, id: "A-3", seller: "'+1", refund: ["20.00"] },
+    InputOrder { ..thirds, id: "A-4", seller: "=a,b", refund: ["10.00"] },
+    InputOrder { ..thirds, id: "A-5", seller: "Ada\n", refund: ["10.00"] },
+    InputOrder { ..old_paid_two_thirds, id: "A-6", seller: "Ada\n" },
+  ]
+
+  with_tool(() => {
+    expect run_on("reconcile --totals", orders) == totals_printed([
+      "'+1,EUR,16.44,0.00,16.44",
+      "(a),EUR,8.23,0.00,8.23",
+      "'+1,EUR,8.23,0.00,8.23",
+      `"'=a,b",EUR,8.23,0.00,8.23`,
+      `Ada\u000a,EUR,21.03,-0.02,21.01`,
+    ])
+  })
+}
+
 // Return fees
 
 test "reconcile takes the return fee once, and corrects the old function for it" with scenarios {
@@ -265,6 +286,29 @@ test "reconcile accepts a fraction of a yen that a fee taken by hand left" with 
   order = InputOrder { ..all_in_yen, return_fee: "700", paid: [("4000.49", "4100")] }
   with_tool(() => {
     expect run_on("reconcile", [order]) == rows_printed(["Y-4004,Bo,correction,0,JPY,0,JPY,100"])
+  })
+}
+
+test "reconcile rounds a buyer's fraction of a yen, with a half going up" with scenarios {
+  order = InputOrder {
+    ..all_in_yen,
+    return_fee: "700",
+    refund_shipping: none,
+    refund: ["4000", "1000"],
+  }
+
+  orders = [
+    InputOrder { ..order, id: "Y-1", paid: [("4000.49", "4100")] },
+    InputOrder { ..order, id: "Y-2", paid: [("4000.50", "4100")] },
+  ]
+
+  with_tool(() => {
+    expect run_on("reconcile", orders, policy: at_least_half) == rows_printed([
+      "Y-1,Bo,2,1000,JPY,875,JPY,0",
+      "Y-1,Bo,correction,-100,JPY,0,JPY,0",
+      "Y-2,Bo,2,1000,JPY,875,JPY,0",
+      "Y-2,Bo,correction,-101,JPY,0,JPY,0",
+    ])
   })
 }
 

@@ -112,6 +112,47 @@ test "settle takes one currency at a rate of 1, however that's written" with sce
   })
 }
 
+test "settle refunds no shipping under never, and converts four places to none" with scenarios {
+  expected = """
+    Order A-1001: 30.00 of 30.00 USD refunded, at 0.9137 EUR per USD
+    piece  goods  shipping  to buyer  converted  commission  from seller
+             USD       USD       USD        EUR         EUR          EUR
+    1      10.00      0.00     10.00       9.14        0.91         8.23
+    2      10.00      0.00     10.00       9.13        0.92         8.21
+    3      10.00      0.00     10.00       9.14        0.91         8.23
+    total  30.00      0.00     30.00      27.41        2.74        24.67
+    The seller was paid 28.94 EUR, and is left with 4.27.
+    The marketplace keeps 0.00 of commission and 0.30 of other fees.
+
+    Order U-5005: 2.5000 of 2.5000 CLF refunded, at 39485.65 CLP per CLF
+    piece   goods  shipping  to buyer  converted  commission  from seller
+              CLF       CLF       CLF        CLP         CLP          CLP
+    1      0.8333    0.0000    0.8333      32903        2385        30518
+    2      0.8333    0.0000    0.8333      32904        2386        30518
+    3      0.8334    0.0000    0.8334      32907        2386        30521
+    total  2.5000    0.0000    2.5000      98714        7157        91557
+    The seller was paid 96493 CLP, and is left with 4936.
+    The marketplace keeps 0 of commission and 0 of other fees.
+
+    """
+
+  four_places = InputOrder {
+    id: "U-5005",
+    buyer_currency: "CLF",
+    seller_currency: "CLP",
+    rate: "39485.65",
+    goods: "2.5000",
+    shipping: "0.1250",
+    commission_percent: "7.25",
+    refund: ["0.8333", "0.8333", "0.8334"],
+  }
+
+  with_tool(() => {
+    expect run_on("settle", [thirds, four_places], policy: not_refunded)
+      == CommandResult { stdout: expected }
+  })
+}
+
 // Return fees
 
 test "settle shows a return fee in a column of its own" with scenarios {
@@ -222,6 +263,38 @@ test "settle spreads a return fee that's more than the first piece" with scenari
 
   with_tool(() => {
     expect run_on("settle", [order]) == CommandResult { stdout: expected }
+  })
+}
+
+test "settle takes only as much of a return fee as the pieces cover" with scenarios {
+  expected = """
+    Order A-1001: 13.00 of 30.00 USD refunded, at 0.9137 EUR per USD
+    piece  goods  shipping  return fee  to buyer  converted  commission  from seller
+             USD       USD         USD       USD        EUR         EUR          EUR
+    1       3.00      0.00        3.00      0.00       2.74        0.27         2.47
+    2      10.00      0.00        1.50      8.50       9.14        0.92         8.22
+    total  13.00      0.00        4.50      8.50      11.88        1.19        10.69
+    The seller was paid 28.94 EUR, and is left with 18.25.
+    The marketplace keeps 1.55 of commission and 0.30 of other fees.
+
+    Order A\\u001b[2K\u{fffd}2: 3.00 of 30.00 USD refunded, at 0.9137 EUR per USD
+    piece  goods  shipping  return fee  to buyer  converted  commission  from seller
+             USD       USD         USD       USD        EUR         EUR          EUR
+    1       3.00      0.00        3.00      0.00       2.74        0.27         2.47
+    total   3.00      0.00        3.00      0.00       2.74        0.27         2.47
+    The seller was paid 28.94 EUR, and is left with 26.47.
+    The marketplace keeps 2.47 of commission and 0.30 of other fees.
+
+    """
+
+  // The second id has an escape and a direction mark.
+  orders = [
+    InputOrder { ..thirds, return_fee: "4.50", refund: ["3.00", "10.00"] },
+    InputOrder { ..thirds, id: "A\u{1b}[2K\u{200e}2", return_fee: "4.50", refund: ["3.00"] },
+  ]
+
+  with_tool(() => {
+    expect run_on("settle", orders) == CommandResult { stdout: expected }
   })
 }
 
