@@ -1,8 +1,7 @@
 import ./old_refund { OldRefund }
 import ./ratio { Millionths }
-import ./refund { Refund }
-import ./sale { Sale, Terms }
-import ./samples { dinar_order, euro_order, yen_order }
+import ./sale { Terms }
+import ./samples { dinar_order, euro_order, refund_of, yen_order }
 import ./splits { PieceCount }
 
 fn audit_of(order: Order, max_pieces: PieceCount, tries: Count) -> Audit {
@@ -11,8 +10,7 @@ fn audit_of(order: Order, max_pieces: PieceCount, tries: Count) -> Audit {
 
 fn euro_order_refunding(pieces: [Amount]) -> Order {
   order = euro_order()
-  refund = Refund.of(order.refund.sale, :full_refund, pieces) else panic("it's within the goods")
-  Order { ..order, refund }
+  Order { ..order, refund: refund_of(order.refund.sale.terms, :full_refund, pieces) }
 }
 
 // What one piece of the euro order costs the seller when it's rounded alone, in cents.
@@ -68,8 +66,7 @@ test "once a refund meets a percentage, five tries find any early shipping that 
 ) {
   dinars = dinar_order()
   goods = refunded + unrefunded
-  sale = Sale.of(Terms { ..dinars.refund.sale.terms, goods }) else panic("it fits")
-  refund = Refund.of(sale, :at_least(share), [refunded]) else panic("it's within the goods")
+  refund = refund_of(Terms { ..dinars.refund.sale.terms, goods }, :at_least(share), [refunded])
   if not refund.condition.is_met(refunded, goods) { return }
   order = Order { ..dinars, refund }
   (sample, full) = (audit_of(order, 2, 5), audit_of(order, 2, refunded))

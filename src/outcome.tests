@@ -1,9 +1,8 @@
 import ./currency { ExchangeRate, TwelvePlaces }
 import ./policy { ShippingCondition }
 import ./ratio { Millionths }
-import ./refund { Refund }
-import ./sale { Sale, Terms }
-import ./samples { currency_of, dinar_order, euro_order, yen_order }
+import ./sale { Terms }
+import ./samples { currency_of, dinar_order, euro_order, refund_of, yen_order }
 
 test "rounding each third costs the seller two cents" {
   expect Outcome.of(euro_order(), [1000, 1000, 1000])
@@ -30,12 +29,11 @@ test "dropping a dinar's third place can miss the shipping" {
 // Refunds 12.344 KWD of goods, or only a part, where shipping goes back with a full refund.
 fn dinar_outcome(shipping: Amount, refunded: Amount) -> Outcome {
   order = dinar_order()
-  sale = Sale.of(Terms { ..order.refund.sale.terms, goods: 12_344, shipping }) else panic("it fits")
-  refund = Refund.of(sale, :full_refund, [refunded]) else panic("it's within the goods")
-  Outcome.of(Order { ..order, refund }, [refunded])
+  terms = Terms { ..order.refund.sale.terms, goods: 12_344, shipping }
+  Outcome.of(Order { ..order, refund: refund_of(terms, :full_refund, [refunded]) }, [refunded])
 }
 
-test "or refund it early" {
+test "dropping a dinar's third place can refund the shipping early" {
   early = dinar_outcome(1500, 12_340)
   expect (early.shipping, early.buyer_stray) == (:early(15_000), 15_000)
 }
@@ -64,7 +62,6 @@ test "old and new agree where neither fault applies: on one piece, with two plac
   total: Amount = Int(piece) + 1
   goods = total + unrefunded
   terms = Terms { goods, shipping, kept_fees: 30, rate: buyer.rate_to(seller, rate), commission }
-  sale = Sale.of(terms) else panic("it fits")
-  refund = Refund.of(sale, condition, [total]) else panic("it's within the goods")
+  refund = refund_of(terms, condition, [total])
   expect Outcome.of(Order { id: "A", buyer, seller, rate, refund }, [total]).is_clean()
 }

@@ -1,6 +1,5 @@
-import ./refund { Refund }
-import ./sale { Sale, Terms }
-import ./samples { currency_of, dinar_order, euro_order, paying, yen_order }
+import ./sale { Terms }
+import ./samples { currency_of, dinar_order, euro_order, paying, refund_of, yen_order }
 
 // The position of the first payment that neither function accounts for.
 fn first_refused(order: Order) -> Int? {
@@ -34,8 +33,7 @@ test "a piece that overflows the old function leaves its earlier bookings good" 
   (buyer, seller) = (currency_of("KWD"), currency_of("JPY"))
   rate = buyer.rate_to(seller, 485)
   terms = Terms { goods: 9 * 10.pow(17), shipping: 0, kept_fees: 0, rate, commission: 1_000_000 }
-  sale = Sale.of(terms) else panic("it fits")
-  refund = Refund.of(sale, :not_refunded, [1004, 8 * 10.pow(17), 1004]) else panic("so does this")
+  refund = refund_of(terms, :not_refunded, [1004, 8 * 10.pow(17), 1004])
   order = Order { id: "A", buyer, seller, rate: 485, refund }
   expect first_refused(paying(order, [(1, 0)])) is none
   expect first_refused(paying(order, [(1, 0), (800_000_000_000_000, 0), (1.004, 0)])) is none

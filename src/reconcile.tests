@@ -4,9 +4,8 @@ import ./outcome
 import ./payments
 import ./policy { ShippingCondition }
 import ./ratio { Amount, Millionths }
-import ./refund { Refund }
-import ./sale { Sale, Terms }
-import ./samples { currency_of, dinar_order, euro_order, paying, yen_order }
+import ./sale { Terms }
+import ./samples { currency_of, dinar_order, euro_order, paying, refund_of, yen_order }
 
 fn piece(number: Int, to_buyer: i128, from_seller: i128) -> Row {
   Row { entry: :piece(number), to_buyer, from_seller, overpaid: 0 }
@@ -84,14 +83,11 @@ test "rounds of paying and recording end at the totals of one refund" (
   pieces = steps.map(step => Amount(Int(step.piece) + 1))
   rate = buyer.rate_to(seller, 3.2573)
   var terms = Terms { goods: pieces.sum(), shipping, kept_fees: 0, return_fee, rate, commission }
-  first_sale = Sale.of(terms) else panic("it fits")
-  refund = Refund.of(first_sale, condition, []) else panic("it's empty")
+  refund = refund_of(terms, condition, [])
   var order = Order { id: "A", buyer, seller, rate: 3.2573, refund }
   for at, step in steps {
     terms.return_fee += step.fee_rise else 0
-    sale = Sale.of(terms) else panic("it still fits")
-    grown = Refund.of(sale, condition, pieces[..at + 1]) else panic("it's within the goods")
-    order = Order { ..order, refund: grown }
+    order = Order { ..order, refund: refund_of(terms, condition, pieces[..at + 1]) }
     if step.is_old {
       listed = Order { ..order, paid: order.paid + [Payment { to_buyer: 0, from_seller: 0 }] }
       booking = outcome.old_bookings(listed)[at]

@@ -1,9 +1,9 @@
 import ./ratio { Millionths, Ratio }
 import ./sale { Terms }
-import ./samples { euro_sale }
+import ./samples { euro_sale, euro_terms, refund_of }
 
 fn reversals_of(condition: ShippingCondition, pieces: [Amount]) -> List<Reversal> {
-  (Refund.of(euro_sale(), condition, pieces) else panic("it's within the goods")).reversals()
+  refund_of(euro_terms, condition, pieces).reversals()
 }
 
 test "a later piece makes up for an earlier one's rounding" {
@@ -38,8 +38,7 @@ fn after_fee(
   condition: ShippingCondition,
   pieces: [Amount],
 ) -> List<(Int, Int)> {
-  sale = Sale.of(Terms { ..euro_sale().terms, return_fee }) else panic("it fits")
-  refund = Refund.of(sale, condition, pieces) else panic("it's within the goods")
+  refund = refund_of(Terms { ..euro_terms, return_fee }, condition, pieces)
   refund.reversals().map(piece => (Int(piece.return_fee), piece.to_buyer()))
 }
 
@@ -79,9 +78,8 @@ test "pieces give the totals of a single piece" (
     commission,
   }
 
-  sale = Sale.of(terms) else panic("it fits")
-  parts = (Refund.of(sale, condition, pieces) else panic("it's within the goods")).reversals()
-  whole = (Refund.of(sale, condition, [pieces.sum()]) else panic("so is this")).reversals()[0]
+  parts = refund_of(terms, condition, pieces).reversals()
+  whole = refund_of(terms, condition, [pieces.sum()]).reversals()[0]
   expect parts.sum(part => part.to_buyer()) == whole.to_buyer()
   expect parts.sum(part => part.from_seller()) == whole.from_seller()
   expect parts.sum(part => part.commission) == whole.commission

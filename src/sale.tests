@@ -1,21 +1,15 @@
-const terms = Terms {
-  goods: 3000,
-  shipping: 500,
-  kept_fees: 30,
-  rate: Ratio { numerator: 9137, denominator: 10_000 },
-  commission: 100_000,
-}
+import ./samples { euro_sale, euro_terms }
 
 test "the seller gets the converted sale, less commission on the goods and the kept fees" {
-  sale = Sale.of(terms) else panic("it fits")
+  sale = euro_sale()
   expect (sale.seller_goods, sale.seller_shipping, sale.commission) == (2741, 457, 274)
   expect sale.payout() == 2894
 }
 
 test "a sale whose total overflows in either currency is refused" {
-  expect Sale.of(Terms { ..terms, goods: Int.max_value() }) is none
+  expect Sale.of(Terms { ..euro_terms, goods: Int.max_value() }) is none
 
-  doubled = Terms { ..terms, rate: Ratio { numerator: 2, denominator: 1 } }
+  doubled = Terms { ..euro_terms, rate: Ratio { numerator: 2, denominator: 1 } }
   expect Sale.of(Terms { ..doubled, goods: Int.max_value() / 2 - 499 }) is none
   expect Sale.of(Terms { ..doubled, goods: Int.max_value() / 2 - 500 }) is not none
 }

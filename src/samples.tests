@@ -1,14 +1,25 @@
 // Values that several modules' tests use.
 import ./currency { Currency, Written }
 import ./orders { Order, Payment }
-import ./ratio { Ratio }
+import ./policy { ShippingCondition }
+import ./ratio { Amount, Ratio }
+import ./refund { Refund }
 import ./sale { Sale, Terms }
 
 // $30.00 of goods and $5.00 of shipping, paid out in euros, less 10% and a kept fee of €0.30.
-pub fn euro_sale() -> Sale {
-  rate = Ratio { numerator: 9137, denominator: 10_000 }
-  Sale.of(Terms { goods: 3000, shipping: 500, kept_fees: 30, rate, commission: 100_000 })
-    else panic("it fits")
+pub const euro_terms = Terms {
+  goods: 3000,
+  shipping: 500,
+  kept_fees: 30,
+  rate: Ratio { numerator: 9137, denominator: 10_000 },
+  commission: 100_000,
+}
+
+fn sale_of(terms: Terms) -> Sale { Sale.of(terms) else panic("it fits") }
+pub fn euro_sale() -> Sale { sale_of(euro_terms) }
+
+pub fn refund_of(terms: Terms, condition: ShippingCondition, pieces: [Amount]) -> Refund {
+  Refund.of(sale_of(terms), condition, pieces) else panic("it's within the goods")
 }
 
 pub fn currency_of(code: Str) -> Currency { Currency.read(code) else panic("it's a known code") }
