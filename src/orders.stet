@@ -9,8 +9,8 @@ import ./sale { Sale, Terms, is_converted }
 pub data Order {
   id: Text,
   seller_name: Text = "",
-  buyer: Currency,
-  seller: Currency,
+  buyer_currency: Currency,
+  seller_currency: Currency,
   rate: ExchangeRate,
   refund: Refund,
   paid: List<Payment> = [],            // for the refund's first pieces, in order
@@ -46,7 +46,7 @@ type Percent = FourPlaces where 0 <= it <= 100, "must be from 0 to 100"
 
 data Entry {
   id: Text,
-  seller: Text = "",
+  seller_name: Text = "",
   buyer_currency: Currency,
   seller_currency: Currency,
   rate: ExchangeRate,
@@ -61,7 +61,10 @@ data Entry {
   corrections: List<WrittenCorrection> = [],
 }
 
-Entry is Json { null_is_none = false }
+Entry is Json {
+  null_is_none = false
+  seller_name as "seller"
+}
 
 data WrittenCorrection { to_buyer: FourPlaces, from_seller: FourPlaces }
 
@@ -153,28 +156,31 @@ spec fn is_same_share(millionths: Int, percent: Percent) -> Bool {
 
 // Whether the order has the entry's amounts exactly, each in its own currency.
 spec fn is_as_written(order: Order, entry: Entry) -> Bool {
-  (buyer, seller) = (entry.buyer_currency, entry.seller_currency)
+  (buyer_currency, seller_currency) = (entry.buyer_currency, entry.seller_currency)
   terms = order.refund.sale.terms
   order.id == entry.id
-    and order.seller_name == entry.seller
-    and order.buyer == buyer
-    and order.seller == seller
+    and order.seller_name == entry.seller_name
+    and order.buyer_currency == buyer_currency
+    and order.seller_currency == seller_currency
     and order.rate == entry.rate
-    and buyer.is_same_rate(seller, entry.rate, terms.rate)
-    and buyer.is_worth(terms.goods, entry.goods.units)
-    and buyer.is_worth(terms.shipping, entry.shipping.units)
-    and seller.is_worth(terms.kept_fees, entry.kept_fees.units)
-    and buyer.is_worth(terms.return_fee, entry.return_fee.units)
+    and buyer_currency.is_same_rate(seller_currency, entry.rate, terms.rate)
+    and buyer_currency.is_worth(terms.goods, entry.goods.units)
+    and buyer_currency.is_worth(terms.shipping, entry.shipping.units)
+    and seller_currency.is_worth(terms.kept_fees, entry.kept_fees.units)
+    and buyer_currency.is_worth(terms.return_fee, entry.return_fee.units)
     and is_same_share(terms.commission, entry.commission_percent)
     and order.refund.pieces.size == entry.refund.size
     and every at, piece in order.refund.pieces {
-      piece > 0 and buyer.is_worth(piece, entry.refund[at].units)
+      piece > 0 and buyer_currency.is_worth(piece, entry.refund[at].units)
     }
     and order.paid == entry.paid
     and order.corrections.size == entry.corrections.size
     and every at, correction in order.corrections {
-      buyer.is_worth(correction.to_buyer, entry.corrections[at].to_buyer.units)
-        and seller.is_worth(correction.from_seller, entry.corrections[at].from_seller.units)
+      buyer_currency.is_worth(correction.to_buyer, entry.corrections[at].to_buyer.units)
+        and seller_currency.is_worth(
+          correction.from_seller,
+          entry.corrections[at].from_seller.units,
+        )
     }
 }
 
@@ -258,9 +264,9 @@ fn Entry.order(self, policy: Policy) -> Order {
   proof converts_as_written(self, terms.rate, refund.total, refunded, refund.at_once().seller_goods)
   Order {
     id: @id,
-    seller_name: @seller,
-    buyer: @buyer_currency,
-    seller: @seller_currency,
+    seller_name: @seller_name,
+    buyer_currency: @buyer_currency,
+    seller_currency: @seller_currency,
     rate: @rate,
     refund,
     paid,

@@ -37,8 +37,8 @@ pub spec fn Outcome.was_seen(self, order: Order, pieces: [Amount]) -> Bool {
 
 spec fn is_same_order(sold: old_refund.Order, order: Order) -> Bool {
   terms = order.refund.sale.terms
-  order.buyer.is_worth(terms.goods, sold.goods)
-    and order.buyer.is_worth(terms.shipping, sold.shipping)
+  order.buyer_currency.is_worth(terms.goods, sold.goods)
+    and order.buyer_currency.is_worth(terms.shipping, sold.shipping)
     and sold.rate_trillionths == order.rate.units
     and sold.commission_millionths == terms.commission
     and sold.shipping_threshold_millionths == order.refund.condition.threshold()
@@ -46,7 +46,7 @@ spec fn is_same_order(sold: old_refund.Order, order: Order) -> Bool {
 
 spec fn is_same_split(written: [Int], order: Order, pieces: [Amount]) -> Bool {
   written.size == pieces.size
-    and every at, piece in pieces { order.buyer.is_worth(piece, written[at]) }
+    and every at, piece in pieces { order.buyer_currency.is_worth(piece, written[at]) }
 }
 
 // Whether this is what the bookings leave behind. Each stray amount, taken with what was booked,
@@ -56,13 +56,16 @@ spec fn Outcome.is_left_by(self, order: Order, pieces: [Amount], bookings: [Book
   taken = 100 * bookings.sum(booking => booking.from_seller)
   paid = 100 * bookings.sum(booking => booking.to_buyer)
   returned = 100 * bookings.sum(booking => booking.commission)
-  charged = order.seller.ten_thousandths(order.refund.sale.commission)
+  charged = order.seller_currency.ten_thousandths(order.refund.sale.commission)
   bookings.size == pieces.size
-    and order.seller.is_worth(
+    and order.seller_currency.is_worth(
       owed.seller_goods + owed.seller_shipping - owed.commission,
       taken + @seller_stray,
     )
-    and order.buyer.is_worth(owed.goods + owed.shipping - owed.return_fee, paid - @buyer_stray)
+    and order.buyer_currency.is_worth(
+      owed.goods + owed.shipping - owed.return_fee,
+      paid - @buyer_stray,
+    )
     and (if returned > charged {
       charged + @excess_commission == returned
     } else {
@@ -80,7 +83,7 @@ spec fn Shipping.is_left_by(self, order: Order, pieces: [Amount], bookings: [Boo
     :early(paid) => any at, booking in bookings {
       paid > 0 and paid == 100 * booking.shipping and is_too_soon(order, pieces, at)
     }
-    :missed(owed) => is_missed and order.buyer.is_worth(terms.shipping, owed)
+    :missed(owed) => is_missed and order.buyer_currency.is_worth(terms.shipping, owed)
     :right => not is_missed and every at, booking in bookings {
       booking.shipping == 0 or not is_too_soon(order, pieces, at)
     }
@@ -136,12 +139,12 @@ fn judge(order: Order, pieces: [Amount], bookings: [Booking]) -> Outcome {
 
   // The new function's pieces add up to this however they're split, so it needn't be run on them.
   owed = order.refund.at_once()
-  charged = order.seller.ten_thousandths(order.refund.sale.commission)
+  charged = order.seller_currency.ten_thousandths(order.refund.sale.commission)
   Outcome {
-    seller_stray: order.seller.ten_thousandths(owed.from_seller())
+    seller_stray: order.seller_currency.ten_thousandths(owed.from_seller())
       - booked(bookings, booking => booking.from_seller),
     buyer_stray: booked(bookings, booking => booking.to_buyer)
-      - order.buyer.ten_thousandths(owed.to_buyer()),
+      - order.buyer_currency.ten_thousandths(owed.to_buyer()),
     excess_commission: max(booked(bookings, booking => booking.commission) - charged, 0),
     shipping: judge_shipping(order, pieces, bookings),
   }
@@ -161,7 +164,9 @@ fn old_order(order: Order) -> old_refund.Order {
 }
 
 // This fits an Int, since the order's amounts were read as ten-thousandths.
-fn as_written(order: Order, amount: Amount) -> Int { Int(order.buyer.ten_thousandths(amount)) }
+fn as_written(order: Order, amount: Amount) -> Int {
+  Int(order.buyer_currency.ten_thousandths(amount))
+}
 
 // Adds up one column of the old function's cents, as ten-thousandths.
 fn booked(bookings: [Booking], cents: fn(Booking) -> Int) -> i128 {
@@ -180,7 +185,7 @@ fn judge_shipping(order: Order, pieces: [Amount], bookings: [Booking]) -> Shippi
   }
 
   if terms.shipping > 0 and refund.condition.is_met(refund.total, terms.goods) {
-    :missed(order.buyer.ten_thousandths(terms.shipping))
+    :missed(order.buyer_currency.ten_thousandths(terms.shipping))
   } else {
     :right
   }

@@ -57,11 +57,19 @@ test "old and new agree where neither fault applies: on one piece, with two plac
   commission: Millionths,
   condition: ShippingCondition,
 ) {
-  (buyer, seller) = (currency_of("USD"), currency_of("EUR"))
+  (buyer_currency, seller_currency) = (currency_of("USD"), currency_of("EUR"))
   rate: ExchangeRate = TwelvePlaces.units((Int(rate_millionths) + 1) * 1_000_000)
   total: Amount = Int(piece) + 1
   goods = total + unrefunded
-  terms = Terms { goods, shipping, kept_fees: 30, rate: buyer.rate_to(seller, rate), commission }
+  terms = Terms {
+    goods,
+    shipping,
+    kept_fees: 30,
+    rate: buyer_currency.rate_to(seller_currency, rate),
+    commission,
+  }
+
   refund = refund_of(terms, condition, [total])
-  expect Outcome.of(Order { id: "A", buyer, seller, rate, refund }, [total]).is_clean()
+  expect Outcome.of(Order { id: "A", buyer_currency, seller_currency, rate, refund }, [total])
+    .is_clean()
 }

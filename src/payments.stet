@@ -66,13 +66,13 @@ fn check_order(order: Order, rule: Rule) {
 }
 
 fn is_as_due(order: Order, paid: Payment, due: Reversal) -> Bool {
-  paid.to_buyer.units == order.buyer.ten_thousandths(due.to_buyer())
-    and paid.from_seller.units == order.seller.ten_thousandths(due.from_seller())
+  paid.to_buyer.units == order.buyer_currency.ten_thousandths(due.to_buyer())
+    and paid.from_seller.units == order.seller_currency.ten_thousandths(due.from_seller())
 }
 
 fn is_by_new(order: Order, paid: Payment, due: Reversal) -> Bool {
-  is_within_fee(order, paid, order.buyer.ten_thousandths(due.goods + due.shipping))
-    and paid.from_seller.units == order.seller.ten_thousandths(due.from_seller())
+  is_within_fee(order, paid, order.buyer_currency.ten_thousandths(due.goods + due.shipping))
+    and paid.from_seller.units == order.seller_currency.ten_thousandths(due.from_seller())
 }
 
 fn is_by_old(order: Order, paid: Payment, booking: Booking) -> Bool {
@@ -82,7 +82,7 @@ fn is_by_old(order: Order, paid: Payment, booking: Booking) -> Bool {
 
 // Whether the buyer got these ten-thousandths, less anything from zero to the return fee.
 fn is_within_fee(order: Order, paid: Payment, before_fee: i128) -> Bool {
-  fee = order.buyer.ten_thousandths(order.refund.sale.terms.return_fee)
+  fee = order.buyer_currency.ten_thousandths(order.refund.sale.terms.return_fee)
   paid.to_buyer.units <= before_fee <= paid.to_buyer.units + fee
 }
 
@@ -94,8 +94,10 @@ pub spec fn all_agree(order: Order, pieces: [Reversal]) -> Bool {
 
 spec fn agrees(order: Order, payment: Payment, piece: Reversal) -> Bool {
   from_seller = piece.seller_goods + piece.seller_shipping - piece.commission
-  order.buyer.is_worth(piece.goods + piece.shipping - piece.return_fee, payment.to_buyer.units)
-    and order.seller.is_worth(from_seller, payment.from_seller.units)
+  order.buyer_currency.is_worth(
+    piece.goods + piece.shipping - piece.return_fee,
+    payment.to_buyer.units,
+  ) and order.seller_currency.is_worth(from_seller, payment.from_seller.units)
 }
 
 // Whether the old function has been run on this order, and one function or the other accounts for
@@ -125,18 +127,18 @@ spec fn is_explained(order: Order, rule: Rule, at: Int) -> Bool {
 spec fn agrees_but_for_fee(order: Order, payment: Payment, piece: Reversal) -> Bool {
   from_seller = piece.seller_goods + piece.seller_shipping - piece.commission
   is_less_some_fee(order, payment, (piece.goods + piece.shipping) * 10_000)
-    and order.seller.is_worth(from_seller, payment.from_seller.units)
+    and order.seller_currency.is_worth(from_seller, payment.from_seller.units)
 }
 
 // A booking is in hundredths.
 spec fn is_booked_but_for_fee(order: Order, payment: Payment, booking: Booking) -> Bool {
-  is_less_some_fee(order, payment, booking.to_buyer * 100 * order.buyer.per_main_unit())
+  is_less_some_fee(order, payment, booking.to_buyer * 100 * order.buyer_currency.per_main_unit())
     and payment.from_seller.units * 100 == booking.from_seller * 10_000
 }
 
 // `before_fee` is in ten-thousandths of the buyer's smallest unit.
 spec fn is_less_some_fee(order: Order, payment: Payment, before_fee: Int) -> Bool {
-  taken = before_fee - payment.to_buyer.units * order.buyer.per_main_unit()
+  taken = before_fee - payment.to_buyer.units * order.buyer_currency.per_main_unit()
   0 <= taken <= order.refund.sale.terms.return_fee * 10_000
 }
 
@@ -170,8 +172,8 @@ pub fn Mismatch.message(self) -> Text {
   paid = amounts(@order, payment.to_buyer.units, payment.from_seller.units)
   due = amounts(
     @order,
-    @order.buyer.ten_thousandths(@due.to_buyer()),
-    @order.seller.ten_thousandths(@due.from_seller()),
+    @order.buyer_currency.ten_thousandths(@due.to_buyer()),
+    @order.seller_currency.ten_thousandths(@due.from_seller()),
   )
 
   "order {@order.id}: piece {@at + 1} was paid as {paid}, but comes to {due}"
@@ -179,6 +181,6 @@ pub fn Mismatch.message(self) -> Text {
 
 // Takes ten-thousandths, so that a fraction of a smallest unit is shown in full.
 fn amounts(order: Order, to_buyer: i128, from_seller: i128) -> Text {
-  "{order.buyer.format_ten_thousandths(to_buyer)} {order.buyer}"
-    + " and {order.seller.format_ten_thousandths(from_seller)} {order.seller}"
+  "{order.buyer_currency.format_ten_thousandths(to_buyer)} {order.buyer_currency}"
+    + " and {order.seller_currency.format_ten_thousandths(from_seller)} {order.seller_currency}"
 }

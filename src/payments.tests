@@ -30,11 +30,11 @@ test "a payment can't be what the old function books for another piece" {
 
 test "a piece that overflows the old function leaves its earlier bookings good" {
   // The marketplace takes all of the goods, so that the huge piece's payment can be written.
-  (buyer, seller) = (currency_of("KWD"), currency_of("JPY"))
-  rate = buyer.rate_to(seller, 485)
+  (buyer_currency, seller_currency) = (currency_of("KWD"), currency_of("JPY"))
+  rate = buyer_currency.rate_to(seller_currency, 485)
   terms = Terms { goods: 9 * 10.pow(17), shipping: 0, kept_fees: 0, rate, commission: 1_000_000 }
   refund = refund_of(terms, :not_refunded, [1004, 8 * 10.pow(17), 1004])
-  order = Order { id: "A", buyer, seller, rate: 485, refund }
+  order = Order { id: "A", buyer_currency, seller_currency, rate: 485, refund }
   expect first_refused(paying(order, [(1, 0)])) is none
   expect first_refused(paying(order, [(1, 0), (800_000_000_000_000, 0), (1.004, 0)])) is none
   expect first_refused(paying(order, [(1, 0), (0, 0)])) == 1

@@ -118,12 +118,12 @@ fn check_order(order: Order) {
   sale = order.refund.sale
   to_buyer = total(order.corrections.map(booked => booked.to_buyer))
   if not (-paid_to_buyer(order) <= to_buyer <= sale.terms.goods + sale.terms.shipping) {
-    fail TooLarge { id: order.id, currency: order.buyer, total: to_buyer }
+    fail TooLarge { id: order.id, currency: order.buyer_currency, total: to_buyer }
   }
 
   from_seller = total(order.corrections.map(booked => booked.from_seller))
   if not (-paid_by_seller(order) <= from_seller <= sale.seller_goods + sale.seller_shipping) {
-    fail TooLarge { id: order.id, currency: order.seller, total: from_seller }
+    fail TooLarge { id: order.id, currency: order.seller_currency, total: from_seller }
   }
 }
 
@@ -132,11 +132,11 @@ pub fn TooLarge.message(self) -> Text {
 }
 
 fn paid_to_buyer(order: Order) -> i128 {
-  order.buyer.nearest(total(order.paid.map(payment => payment.to_buyer.units)))
+  order.buyer_currency.nearest(total(order.paid.map(payment => payment.to_buyer.units)))
 }
 
 fn paid_by_seller(order: Order) -> i128 {
-  order.seller.nearest(total(order.paid.map(payment => payment.from_seller.units)))
+  order.seller_currency.nearest(total(order.paid.map(payment => payment.from_seller.units)))
 }
 
 fn total(amounts: [Int]) -> i128 {
@@ -176,10 +176,11 @@ spec fn TooLarge.is_first_of(self, order: Order) -> Bool {
   @id == order.id
     and if fits_buyer(order) {
       not fits_seller(order)
-        and @currency == order.seller
+        and @currency == order.seller_currency
         and @total == order.corrections.sum(booked => booked.from_seller)
     } else {
-      @currency == order.buyer and @total == order.corrections.sum(booked => booked.to_buyer)
+      @currency == order.buyer_currency
+        and @total == order.corrections.sum(booked => booked.to_buyer)
     }
 }
 
@@ -193,12 +194,12 @@ spec fn Row.is_for(self, piece: Reversal, number: Int) -> Bool {
 
 // What the order's payments and corrections have given the buyer.
 spec fn given_so_far(order: Order) -> Int {
-  rounded(order.buyer, order.paid.sum(payment => payment.to_buyer.units))
+  rounded(order.buyer_currency, order.paid.sum(payment => payment.to_buyer.units))
     + order.corrections.sum(booked => booked.to_buyer)
 }
 
 spec fn taken_so_far(order: Order) -> Int {
-  rounded(order.seller, order.paid.sum(payment => payment.from_seller.units))
+  rounded(order.seller_currency, order.paid.sum(payment => payment.from_seller.units))
     + order.corrections.sum(booked => booked.from_seller)
 }
 
@@ -253,8 +254,11 @@ proof fn sums_have_same_worth(order: Order, due: [Row], paid: [Payment]) {
   require due.size == paid.size
   require every at, payment in paid { is_paid_as(order, due[at], payment) }
 
-  claim order.buyer.is_worth(due.sum(row => row.to_buyer), paid.sum(each => each.to_buyer.units))
-  claim order.seller.is_worth(
+  claim order.buyer_currency.is_worth(
+    due.sum(row => row.to_buyer),
+    paid.sum(each => each.to_buyer.units),
+  )
+  claim order.seller_currency.is_worth(
     due.sum(row => row.from_seller),
     paid.sum(each => each.from_seller.units),
   )
@@ -263,16 +267,16 @@ proof fn sums_have_same_worth(order: Order, due: [Row], paid: [Payment]) {
 }
 
 spec fn is_paid_as(order: Order, row: Row, payment: Payment) -> Bool {
-  order.buyer.is_worth(row.to_buyer, payment.to_buyer.units)
-    and order.seller.is_worth(row.from_seller, payment.from_seller.units)
+  order.buyer_currency.is_worth(row.to_buyer, payment.to_buyer.units)
+    and order.seller_currency.is_worth(row.from_seller, payment.from_seller.units)
 }
 
 // Whether `second` is `first` with each piece's row added to `paid`, and any other to
 // `corrections`.
 spec fn records(second: Order, first: Order, first_rows: [Row]) -> Bool {
   due_count = first.refund.pieces.size - first.paid.size
-  second.buyer == first.buyer
-    and second.seller == first.seller
+  second.buyer_currency == first.buyer_currency
+    and second.seller_currency == first.seller_currency
     and second.refund == first.refund
     and first.paid.is_prefix_of(second.paid)
     and first.corrections.is_prefix_of(second.corrections)

@@ -59,8 +59,8 @@ fn Order.record(edit self, paid_rows: [Row]) {
     match row.entry {
       :piece(_) => @paid = @paid + [
         Payment {
-          to_buyer: written(@buyer.ten_thousandths(to_buyer)),
-          from_seller: written(@seller.ten_thousandths(from_seller)),
+          to_buyer: written(@buyer_currency.ten_thousandths(to_buyer)),
+          from_seller: written(@seller_currency.ten_thousandths(from_seller)),
         },
       ]
       :correction => @corrections.push(Correction { to_buyer, from_seller })
@@ -79,19 +79,21 @@ test "rounds of paying and recording end at the totals of one refund" (
   commission: Millionths,
   condition: ShippingCondition,
 ) {
-  (buyer, seller) = (currency_of(each("KWD", "JPY")), currency_of(each("USD", "KRW")))
+  (buyer_currency, seller_currency) =
+    (currency_of(each("KWD", "JPY")), currency_of(each("USD", "KRW")))
   pieces = steps.map(step => Amount(Int(step.piece) + 1))
-  rate = buyer.rate_to(seller, 3.2573)
+  rate = buyer_currency.rate_to(seller_currency, 3.2573)
   var terms = Terms { goods: pieces.sum(), shipping, kept_fees: 0, return_fee, rate, commission }
   refund = refund_of(terms, condition, [])
-  var order = Order { id: "A", buyer, seller, rate: 3.2573, refund }
+  var order = Order { id: "A", buyer_currency, seller_currency, rate: 3.2573, refund }
+
   for at, step in steps {
     terms.return_fee += step.fee_rise else 0
     order = Order { ..order, refund: refund_of(terms, condition, pieces[..at + 1]) }
     if step.is_old {
       listed = Order { ..order, paid: order.paid + [Payment { to_buyer: 0, from_seller: 0 }] }
       booking = outcome.old_bookings(listed)[at]
-      by_hand = buyer.ten_thousandths(min(Int(step.by_hand else 0), terms.return_fee))
+      by_hand = buyer_currency.ten_thousandths(min(Int(step.by_hand else 0), terms.return_fee))
       payment = Payment {
         to_buyer: written(max(i128(booking.to_buyer) * 100 - by_hand, 0)),
         from_seller: written(i128(booking.from_seller) * 100),
@@ -115,10 +117,10 @@ test "rounds of paying and recording end at the totals of one refund" (
   owed = order.refund.at_once()
   overpaid = Int(last_rows.sum(row => row.overpaid))
   given = order.paid.sum(payment => payment.to_buyer.units)
-    + buyer.ten_thousandths(order.corrections.sum(booked => booked.to_buyer))
+    + buyer_currency.ten_thousandths(order.corrections.sum(booked => booked.to_buyer))
   taken = order.paid.sum(payment => payment.from_seller.units)
-    + seller.ten_thousandths(order.corrections.sum(booked => booked.from_seller))
-  expect given == buyer.ten_thousandths(owed.to_buyer() + overpaid)
-  stray = taken - seller.ten_thousandths(owed.from_seller())
-  expect stray.abs() <= if seller.places == 0 { 5000 } else { 0 }
+    + seller_currency.ten_thousandths(order.corrections.sum(booked => booked.from_seller))
+  expect given == buyer_currency.ten_thousandths(owed.to_buyer() + overpaid)
+  stray = taken - seller_currency.ten_thousandths(owed.from_seller())
+  expect stray.abs() <= if seller_currency.places == 0 { 5000 } else { 0 }
 }

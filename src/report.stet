@@ -10,8 +10,8 @@ pub fn text(order: Order, audited: Audit?) -> Text {
   heading = statement.heading(order)
   found = audited else return heading + "There's nothing to split.\n"
   owed = order.refund.at_once()
-  to_buyer = "{order.buyer.format(owed.to_buyer())} {order.buyer}"
-  from_seller = "{order.seller.format(owed.from_seller())} {order.seller}"
+  to_buyer = "{order.buyer_currency.format(owed.to_buyer())} {order.buyer_currency}"
+  from_seller = "{order.seller_currency.format(owed.from_seller())} {order.seller_currency}"
   heading
     + "New, on any split: buyer gets {to_buyer}, seller pays {from_seller}\n"
     + "Old, at once:      {describe(order, found.at_once)}\n"
@@ -56,8 +56,8 @@ fn row(order: Order, finding: Finding) -> List<Text> {
 
 fn money(order: Order, harm: Harm, ten_thousandths: i128) -> Text {
   currency = match harm.currency {
-    :buyer => order.buyer
-    :seller => order.seller
+    :buyer => order.buyer_currency
+    :seller => order.seller_currency
   }
 
   "{currency.format_ten_thousandths(ten_thousandths)} {currency}"
@@ -66,7 +66,7 @@ fn money(order: Order, harm: Harm, ten_thousandths: i128) -> Text {
 // Writes a run of equal pieces once, as in "29.75 + 5 x 0.05".
 fn sequence(order: Order, pieces: [Amount]) -> Text {
   runs = pieces.chunks_by(piece => piece).map(run => {
-    piece = order.buyer.format(run[0])
+    piece = order.buyer_currency.format(run[0])
     if run.size == 1 { piece } else { "{run.size} x {piece}" }
   })
 

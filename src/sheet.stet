@@ -23,9 +23,9 @@ fn row_line(order: Order, id_and_seller: Str, row: Row) -> Text {
     :correction => "correction"
   }
 
-  to_buyer = "{order.buyer.format(row.to_buyer)},{order.buyer}"
-  from_seller = "{order.seller.format(row.from_seller)},{order.seller}"
-  overpaid = order.buyer.format(row.overpaid)
+  to_buyer = "{order.buyer_currency.format(row.to_buyer)},{order.buyer_currency}"
+  from_seller = "{order.seller_currency.format(row.from_seller)},{order.seller_currency}"
+  overpaid = order.buyer_currency.format(row.overpaid)
   "{id_and_seller},{entry},{to_buyer},{from_seller},{overpaid}\n"
 }
 
@@ -39,7 +39,7 @@ fn total_line(total: Total) -> Text {
   currency = total.account.currency
   amounts = [total.pieces, total.corrections, total.pieces + total.corrections]
   columns = amounts.map(amount => currency.format(amount)).join(",")
-  "{field(total.account.seller)},{currency},{columns}\n"
+  "{field(total.account.seller_name)},{currency},{columns}\n"
 }
 
 const starts_formula = ascii_set("=+-@")

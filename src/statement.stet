@@ -10,9 +10,9 @@ pub fn heading(order: Order) -> Text {
   // Direction marks and line separators could disturb a statement too.
   id = printf.replace_control_chars(names.escaped(order.id))
   rate = order.rate.text().without_trailing_zeros()
-  refunded = order.buyer.format(order.refund.total)
-  goods = order.buyer.format(order.refund.sale.terms.goods)
-  "Order {id}: {refunded} of {goods} {order.buyer} refunded, at {rate} {order.seller} per {order.buyer}\n"
+  refunded = order.buyer_currency.format(order.refund.total)
+  goods = order.buyer_currency.format(order.refund.sale.terms.goods)
+  "Order {id}: {refunded} of {goods} {order.buyer_currency} refunded, at {rate} {order.seller_currency} per {order.buyer_currency}\n"
 }
 
 // Only an order with a return fee has this column, which comes after the shipping.
@@ -24,7 +24,7 @@ pub fn text(order: Order) -> Text {
   // No statement contradicts what has been paid, or its later pieces could pay something twice.
   proved require all_agree(order, order.refund.reversals())
 
-  (buyer, seller) = (order.buyer.code, order.seller.code)
+  (buyer, seller) = (order.buyer_currency.code, order.seller_currency.code)
   var rows: List<List<Text>> = [
     ["piece", "goods", "shipping", "to buyer", "converted", "commission", "from seller"],
     ["", buyer, buyer, buyer, seller, seller, seller],
@@ -47,16 +47,16 @@ pub fn text(order: Order) -> Text {
 fn row(order: Order, label: Str, reversal: Reversal) -> List<Text> {
   var cells: List<Text> = [
     label,
-    order.buyer.format(reversal.goods),
-    order.buyer.format(reversal.shipping),
-    order.buyer.format(reversal.to_buyer()),
-    order.seller.format(reversal.seller_goods + reversal.seller_shipping),
-    order.seller.format(reversal.commission),
-    order.seller.format(reversal.from_seller()),
+    order.buyer_currency.format(reversal.goods),
+    order.buyer_currency.format(reversal.shipping),
+    order.buyer_currency.format(reversal.to_buyer()),
+    order.seller_currency.format(reversal.seller_goods + reversal.seller_shipping),
+    order.seller_currency.format(reversal.commission),
+    order.seller_currency.format(reversal.from_seller()),
   ]
 
   if has_return_fee(order) {
-    cells.insert(return_fee_column, order.buyer.format(reversal.return_fee))
+    cells.insert(return_fee_column, order.buyer_currency.format(reversal.return_fee))
   }
 
   cells
@@ -64,10 +64,10 @@ fn row(order: Order, label: Str, reversal: Reversal) -> List<Text> {
 
 fn balance(order: Order, total: Reversal) -> Text {
   sale = order.refund.sale
-  paid = order.seller.format(sale.payout())
-  left = order.seller.format(sale.payout() - total.from_seller())
-  commission = order.seller.format(sale.commission - total.commission)
-  kept_fees = order.seller.format(sale.terms.kept_fees)
-  "The seller was paid {paid} {order.seller}, and is left with {left}.\n"
+  paid = order.seller_currency.format(sale.payout())
+  left = order.seller_currency.format(sale.payout() - total.from_seller())
+  commission = order.seller_currency.format(sale.commission - total.commission)
+  kept_fees = order.seller_currency.format(sale.terms.kept_fees)
+  "The seller was paid {paid} {order.seller_currency}, and is left with {left}.\n"
     + "The marketplace keeps {commission} of commission and {kept_fees} of other fees.\n"
 }

@@ -3,7 +3,7 @@ import ./currency { Currency }
 import ./orders { Order }
 import ./reconcile
 
-pub data Account { seller: Text, currency: Currency }
+pub data Account { seller_name: Text, currency: Currency }
 
 // In the currency's smallest unit.
 pub data Total { account: Account, pieces: i128 = 0, corrections: i128 = 0 }
@@ -16,8 +16,8 @@ fn total_of(order: Order) -> Total? {
   spec all_rows = reconcile.rows(order)
   claim (result is none) == (all_rows.size == 0)
   claim if result is some(total) {
-    total.account.seller == order.seller_name
-      and total.account.currency == order.seller
+    total.account.seller_name == order.seller_name
+      and total.account.currency == order.seller_currency
       and total.pieces + total.corrections == all_rows.sum(row => row.from_seller)
       and total.corrections
         == all_rows.sum(row => if row.entry is :correction { row.from_seller } else { 0 })
@@ -25,7 +25,10 @@ fn total_of(order: Order) -> Total? {
 
   rows = reconcile.rows(order)
   if rows.is_empty() { return none }
-  var total = Total { account: Account { seller: order.seller_name, currency: order.seller } }
+  var total = Total {
+    account: Account { seller_name: order.seller_name, currency: order.seller_currency },
+  }
+
   for row in rows {
     match row.entry {
       :piece(_) => total.pieces += row.from_seller
@@ -67,7 +70,8 @@ fn merged(parts: [Total]) -> List<Total> {
   }
 
   // UTF-8's bytes sort as its code points do.
-  totals.values().sorted_by(total => (total.account.seller[..], total.account.currency.code[..]))
+  totals.values()
+    .sorted_by(total => (total.account.seller_name[..], total.account.currency.code[..]))
 }
 
 spec fn Total.adds_up(self, parts: [Total]) -> Bool {
