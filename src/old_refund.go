@@ -4,7 +4,7 @@ package main
 import "refunds/payouts"
 
 // Replay refunds each split's pieces in turn, on a fresh order.
-func Replay(order Order, splits [][]Int) ([][]Booking, error) {
+func Replay(order OldOrder, splits [][]Int) ([][]Booking, error) {
 	results := make([][]Booking, len(splits))
 	for index, pieces := range splits {
 		bookings, err := replaySplit(order, pieces)
@@ -17,13 +17,13 @@ func Replay(order Order, splits [][]Int) ([][]Booking, error) {
 }
 
 // Book refunds the pieces in turn, on a fresh order, and stops short of any piece that overflows.
-func Book(order Order, pieces []Int) []Booking {
+func Book(order OldOrder, pieces []Int) []Booking {
 	bookings, _ := replaySplit(order, pieces)
 	return bookings
 }
 
 // With an error, replaySplit still returns what was booked before it.
-func replaySplit(order Order, pieces []Int) ([]Booking, error) {
+func replaySplit(order OldOrder, pieces []Int) ([]Booking, error) {
 	old := payouts.Order{
 		Goods:      payouts.ToCents(int64(order.Goods)),
 		Shipping:   payouts.ToCents(int64(order.Shipping)),

@@ -2,7 +2,7 @@
 // Amounts go in as ten-thousandths of a currency's main unit, and come back as hundredths.
 import glue
 
-pub data Order {
+pub data OldOrder {
   goods: Int,
   shipping: Int,
   rate_trillionths: Int,
@@ -11,15 +11,21 @@ pub data Order {
   shipping_threshold_millionths: Int?,
 }
 
-pub type Cents = Int where 0 <= it
+pub type Hundredths = Int where 0 <= it
 
 // What the old function books for one piece. `shipping` is the part of `to_buyer` that's shipping.
-pub data Booking { to_buyer: Cents, from_seller: Cents, commission: Cents, shipping: Cents }
+pub data Booking {
+  to_buyer: Hundredths,
+  from_seller: Hundredths,
+  commission: Hundredths,
+  shipping: Hundredths,
+}
 
 pub port OldRefund {
   // Refunds each split's pieces in turn, on a fresh order. Fails if an amount overflows.
-  replay(order: Order, splits: [List<Int>]) readonly -> List<List<Booking>> fails glue.LibraryError
+  replay(order: OldOrder, splits: [List<Int>]) readonly -> List<List<Booking>>
+    fails glue.LibraryError
 
   // Refunds the pieces in turn, on a fresh order, and stops short of any piece that overflows.
-  book(order: Order, pieces: [Int]) readonly -> List<Booking>
+  book(order: OldOrder, pieces: [Int]) readonly -> List<Booking>
 }

@@ -36,7 +36,7 @@ pub type Problem =
   | too_many_payments
   | fee_exceeds_sale
 
-data Input is Json { policy: Policy, orders: List<Entry> }
+data Input is Json { policy: Policy, orders: List<WrittenOrder> }
 data Policy { refund_shipping: WrittenCondition }
 type WrittenCondition = not_refunded | any_refund | at_least_percent(Percent) | full_refund
 WrittenCondition is Json { not_refunded as "never" }
@@ -44,7 +44,8 @@ WrittenCondition is Json { not_refunded as "never" }
 // Its units are millionths of the whole.
 type Percent = FourPlaces where 0 <= it <= 100, "must be from 0 to 100"
 
-data Entry {
+// An order as the input has it, in main units and not yet checked.
+data WrittenOrder {
   id: Text,
   seller_name: Text = "",
   buyer_currency: Currency,
@@ -61,7 +62,7 @@ data Entry {
   corrections: List<WrittenCorrection> = [],
 }
 
-Entry is Json {
+WrittenOrder is Json {
   null_is_none = false
   seller_name as "seller"
 }
@@ -95,30 +96,30 @@ fn Input.checked_orders(self) -> List<Order> {
     every order in result { order.refund.sale.terms.covers_return_fee() }
   }
 
-  // The input is only refused for an id that's there twice, or for what an entry alone is
+  // The input is only refused for an id that's there twice, or for what an order alone is
   // refused for.
   claim if fails BadOrder { id, problem } {
     if problem is :repeated_id {
-      @orders.count(entry => is_same_id(entry.id, id)) >= 2
+      @orders.count(written => is_same_id(written.id, id)) >= 2
     } else {
-      any entry in @orders {
-        entry.id == id and entry.order(@policy) fails own and own == problem
+      any written in @orders {
+        written.id == id and written.order(@policy) fails own and own == problem
       }
     }
   }
 
   var orders = List<Order>(), keys = Set<Text>()
-  for at, entry in @orders {
+  for at, written in @orders {
     invariant every earlier in orders { keys.has(id_key(earlier.id)) }
     invariant every key in keys {
       @orders[..at].count(earlier => id_key(earlier.id) == key) >= 1
     }
 
     // An order that was listed twice could be refunded twice.
-    key = id_key(entry.id)
-    if keys.has(key) { fail BadOrder { id: entry.id, problem: :repeated_id } }
+    key = id_key(written.id)
+    if keys.has(key) { fail BadOrder { id: written.id, problem: :repeated_id } }
     keys.add(key)
-    order = entry.order(@policy) catch problem { fail BadOrder { id: entry.id, problem } }
+    order = written.order(@policy) catch problem { fail BadOrder { id: written.id, problem } }
     orders.push(order)
   }
 
@@ -134,8 +135,8 @@ spec fn is_same_id(id: Str, other: Str) -> Bool {
 }
 
 // An order's own condition replaces the file's, for that order alone.
-spec fn is_under_its_condition(order: Order, entry: Entry, policy: Policy) -> Bool {
-  match entry.refund_shipping {
+spec fn is_under_its_condition(order: Order, written: WrittenOrder, policy: Policy) -> Bool {
+  match written.refund_shipping {
     some(own) => is_same_condition(order.refund.condition, own)
     none => is_same_condition(order.refund.condition, policy.refund_shipping)
   }
@@ -154,32 +155,32 @@ spec fn is_same_share(millionths: Int, percent: Percent) -> Bool {
   millionths * (100 * 10_000) == percent.units * 1_000_000
 }
 
-// Whether the order has the entry's amounts exactly, each in its own currency.
-spec fn is_as_written(order: Order, entry: Entry) -> Bool {
-  (buyer_currency, seller_currency) = (entry.buyer_currency, entry.seller_currency)
+// Whether the order has the written amounts exactly, each in its own currency.
+spec fn is_as_written(order: Order, written: WrittenOrder) -> Bool {
+  (buyer_currency, seller_currency) = (written.buyer_currency, written.seller_currency)
   terms = order.refund.sale.terms
-  order.id == entry.id
-    and order.seller_name == entry.seller_name
+  order.id == written.id
+    and order.seller_name == written.seller_name
     and order.buyer_currency == buyer_currency
     and order.seller_currency == seller_currency
-    and order.rate == entry.rate
-    and buyer_currency.is_same_rate(seller_currency, entry.rate, terms.rate)
-    and buyer_currency.is_worth(terms.goods, entry.goods.units)
-    and buyer_currency.is_worth(terms.shipping, entry.shipping.units)
-    and seller_currency.is_worth(terms.kept_fees, entry.kept_fees.units)
-    and buyer_currency.is_worth(terms.return_fee, entry.return_fee.units)
-    and is_same_share(terms.commission, entry.commission_percent)
-    and order.refund.pieces.size == entry.refund.size
+    and order.rate == written.rate
+    and buyer_currency.is_same_rate(seller_currency, written.rate, terms.rate)
+    and buyer_currency.is_worth(terms.goods, written.goods.units)
+    and buyer_currency.is_worth(terms.shipping, written.shipping.units)
+    and seller_currency.is_worth(terms.kept_fees, written.kept_fees.units)
+    and buyer_currency.is_worth(terms.return_fee, written.return_fee.units)
+    and is_same_share(terms.commission, written.commission_percent)
+    and order.refund.pieces.size == written.refund.size
     and every at, piece in order.refund.pieces {
-      piece > 0 and buyer_currency.is_worth(piece, entry.refund[at].units)
+      piece > 0 and buyer_currency.is_worth(piece, written.refund[at].units)
     }
-    and order.paid == entry.paid
-    and order.corrections.size == entry.corrections.size
+    and order.paid == written.paid
+    and order.corrections.size == written.corrections.size
     and every at, correction in order.corrections {
-      buyer_currency.is_worth(correction.to_buyer, entry.corrections[at].to_buyer.units)
+      buyer_currency.is_worth(correction.to_buyer, written.corrections[at].to_buyer.units)
         and seller_currency.is_worth(
           correction.from_seller,
-          entry.corrections[at].from_seller.units,
+          written.corrections[at].from_seller.units,
         )
     }
 }
@@ -193,7 +194,7 @@ fn WrittenCondition.condition(self) -> ShippingCondition {
   }
 }
 
-fn Entry.order(self, policy: Policy) -> Order {
+fn WrittenOrder.order(self, policy: Policy) -> Order {
   claim never panics
   claim if succeeds {
     is_as_written(result, self) and is_under_its_condition(result, self, policy)
@@ -275,12 +276,12 @@ fn Entry.order(self, policy: Policy) -> Order {
 }
 
 // Whether these ten-thousandths of the buyer's currency come to `converted` at the written rate.
-spec fn Entry.converts_to(self, ten_thousandths: Int, converted: Int) -> Bool {
+spec fn WrittenOrder.converts_to(self, ten_thousandths: Int, converted: Int) -> Bool {
   exact = ten_thousandths * @rate.units * @seller_currency.per_main_unit()
   is_nearest(converted, exact, 10_000 * 1_000_000_000_000)
 }
 
-spec fn Entry.has_allowed_places(self) -> Bool {
+spec fn WrittenOrder.has_allowed_places(self) -> Bool {
   @buyer_currency.is_whole(@goods)
     and @buyer_currency.is_whole(@shipping)
     and @seller_currency.is_whole(@kept_fees)
@@ -302,7 +303,7 @@ spec fn is_payable(currency: Currency, written: Written) -> Bool {
 }
 
 // Whether the sale's total fits an Int in both currencies, with a unit to spare for rounding.
-spec fn Entry.has_room(self) -> Bool {
+spec fn WrittenOrder.has_room(self) -> Bool {
   total = @goods.units + @shipping.units
   total * @buyer_currency.per_main_unit() <= Int.max_value() * 10_000
     and total * @rate.units * @seller_currency.per_main_unit()
@@ -344,9 +345,16 @@ proof fn sums_have_same_worth(currency: Currency, amounts: [Amount], written: [W
 }
 
 // Scaling the amount and the rate to smallest units doesn't change the exact converted amount.
-proof fn converts_as_written(entry: Entry, rate: Ratio, amount: Int, written: Int, converted: Int) {
-  require entry.buyer_currency.is_same_rate(entry.seller_currency, entry.rate, rate)
-  require entry.buyer_currency.is_worth(amount, written) and is_converted(converted, amount, rate)
+proof fn converts_as_written(
+  written: WrittenOrder,
+  rate: Ratio,
+  amount: Int,
+  ten_thousandths: Int,
+  converted: Int,
+) {
+  require written.buyer_currency.is_same_rate(written.seller_currency, written.rate, rate)
+  require written.buyer_currency.is_worth(amount, ten_thousandths)
+    and is_converted(converted, amount, rate)
 
-  claim entry.converts_to(written, converted)
+  claim written.converts_to(ten_thousandths, converted)
 }

@@ -1,6 +1,6 @@
-const valid = `{"policy": {"refund_shipping": "full_refund"}, "orders": [` + entry_json + "]}"
+const valid = `{"policy": {"refund_shipping": "full_refund"}, "orders": [` + order_json + "]}"
 
-const entry_json = `{"id": "A", "buyer_currency": "KWD", "seller_currency": "JPY", "rate": 485.2, `
+const order_json = `{"id": "A", "buyer_currency": "KWD", "seller_currency": "JPY", "rate": 485.2, `
   + `"goods": 12.345, "shipping": 1.5, "commission_percent": 12.5, "kept_fees": 40, `
   + `"refund": [2, 0.005]}`
 
@@ -27,25 +27,25 @@ test "each of the policy's conditions is read" {
   expect condition_of(each(`"sometimes"`, `{"at_least_percent": 101}`)) fails json.Error { .. }
 }
 
-// The valid entry, with one more field.
-fn entry_with(field: Str) -> Text { entry_json.replace(`"refund":`, field + `, "refund":`) }
+// The valid order, with one more field.
+fn order_with(field: Str) -> Text { order_json.replace(`"refund":`, field + `, "refund":`) }
 
 test "an order's own condition replaces the file's, for that order alone" {
   written = each(`"never"`, `"any_refund"`, `{"at_least_percent": 62.5}`, `"full_refund"`)
-  own = entry_with(`"refund_shipping": ` + written).replace(`"A"`, `"B"`)
+  own = order_with(`"refund_shipping": ` + written).replace(`"A"`, `"B"`)
   input = valid.replace(`"full_refund"`, `{"at_least_percent": 1}`)
-  expect parse(input.replace(entry_json, "{own}, {entry_json}"))
+  expect parse(input.replace(order_json, "{own}, {order_json}"))
       .map(order => order.refund.condition)
     == [condition_of(written), :at_least(10_000)]
 }
 
 test "an order's own condition has only the forms that the policy's has" {
   written = each(`"sometimes"`, `{"at_least_percent": 101}`, "null")
-  expect parse_with(entry_json, entry_with(`"refund_shipping": ` + written)) fails json.Error { .. }
+  expect parse_with(order_json, order_with(`"refund_shipping": ` + written)) fails json.Error { .. }
 }
 
 fn payments_of(written: Str) -> List<Payment> {
-  parse_with(entry_json, entry_with(`"paid": ` + written))[0].paid
+  parse_with(order_json, order_with(`"paid": ` + written))[0].paid
 }
 
 const payment_json = `{"to_buyer": 2.001, "from_seller": 849}`
@@ -95,7 +95,7 @@ test "a payment's amounts are otherwise refused as any other is" {
 }
 
 fn seller_of(written: Str) -> Text {
-  parse_with(entry_json, entry_with(`"seller": ` + written))[0].seller_name
+  parse_with(order_json, order_with(`"seller": ` + written))[0].seller_name
 }
 
 test "a seller is a name, which is empty if it's left out" {
@@ -104,7 +104,7 @@ test "a seller is a name, which is empty if it's left out" {
 }
 
 fn corrections_of(written: Str) -> List<Correction> {
-  parse_with(entry_json, entry_with(`"corrections": ` + written))[0].corrections
+  parse_with(order_json, order_with(`"corrections": ` + written))[0].corrections
 }
 
 fn corrections_with(from: Str, to: Str) -> List<Correction> {
@@ -145,13 +145,13 @@ test "a correction of either sign has the limit that any amount has" {
 }
 
 fn return_fee_of(written: Str) -> Amount {
-  parse_with(entry_json, entry_with(`"return_fee": ` + written))[0].refund.sale.terms.return_fee
+  parse_with(order_json, order_with(`"return_fee": ` + written))[0].refund.sale.terms.return_fee
 }
 
 test "a return fee is in the buyer's currency, and is 0 if it's left out" {
   expect parse(valid)[0].refund.sale.terms.return_fee == 0 and return_fee_of("0.755") == 755
-  largest = entry_with(`"return_fee": 12.345`).replace("12.345", "922337203685477.580")
-  expect parse_with(entry_json, largest)[0].refund.sale.terms.return_fee == 922_337_203_685_477_580
+  largest = order_with(`"return_fee": 12.345`).replace("12.345", "922337203685477.580")
+  expect parse_with(order_json, largest)[0].refund.sale.terms.return_fee == 922_337_203_685_477_580
 }
 
 test "a return fee can be as much as the goods and shipping, however little is refunded" {
@@ -187,7 +187,7 @@ test "an order that can't be right is refused" {
     ..,
   }
 
-  expect parse_with(entry_json, "{entry_json}, {entry_json}") fails BadOrder {
+  expect parse_with(order_json, "{order_json}, {order_json}") fails BadOrder {
     problem: :repeated_id,
     ..,
   }
@@ -198,8 +198,8 @@ test "an order that can't be right is refused" {
 }
 
 fn are_repeats(id: Str, later: Str) -> Bool {
-  entries = [id, later].map(each_id => entry_json.replace(`"A"`, json.encode(Text(each_id))))
-  _ = parse_with(entry_json, entries.join(", ")) catch refused {
+  listed = [id, later].map(each_id => order_json.replace(`"A"`, json.encode(Text(each_id))))
+  _ = parse_with(order_json, listed.join(", ")) catch refused {
     expect refused is BadOrder { id: named, problem: :repeated_id } and named == later
     return true
   }

@@ -1,5 +1,5 @@
 // Runs the old function on sequences of pieces, and measures each against the entitlement.
-import ./old_refund { Booking, OldRefund }
+import ./old_refund { Booking, OldOrder, OldRefund }
 import ./orders { Order }
 import ./policy { allows_shipping }
 import ./ratio { Amount }
@@ -35,7 +35,7 @@ pub spec fn Outcome.was_seen(self, order: Order, pieces: [Amount]) -> Bool {
   }
 }
 
-spec fn is_same_order(sold: old_refund.Order, order: Order) -> Bool {
+spec fn is_same_order(sold: OldOrder, order: Order) -> Bool {
   terms = order.refund.sale.terms
   order.buyer_currency.is_worth(terms.goods, sold.goods)
     and order.buyer_currency.is_worth(terms.shipping, sold.shipping)
@@ -150,11 +150,11 @@ fn judge(order: Order, pieces: [Amount], bookings: [Booking]) -> Outcome {
   }
 }
 
-fn old_order(order: Order) -> old_refund.Order {
+fn old_order(order: Order) -> OldOrder {
   claim is_same_order(result, order)
 
   terms = order.refund.sale.terms
-  old_refund.Order {
+  OldOrder {
     goods: as_written(order, terms.goods),
     shipping: as_written(order, terms.shipping),
     rate_trillionths: order.rate.units,

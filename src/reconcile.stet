@@ -5,11 +5,12 @@ import ./orders { Order, Payment }
 import ./ratio { is_nearest }
 import ./refund { Refund, only_the_fee_changes }
 
-pub type Entry = piece(number: Int) | correction
+// The sheet has this in its column "entry".
+pub type RowKind = piece(number: Int) | correction
 
 // The amounts are in each currency's smallest unit. Booked corrections can add up to more than an
 // Int holds.
-pub data Row { entry: Entry, to_buyer: i128, from_seller: i128, overpaid: i128 }
+pub data Row { kind: RowKind, to_buyer: i128, from_seller: i128, overpaid: i128 }
 
 pub fn rows(order: Order) -> List<Row> {
   spec pieces = order.refund.reversals()
@@ -25,7 +26,7 @@ pub fn rows(order: Order) -> List<Row> {
     if at < due_count {
       row.is_for(pieces[order.paid.size + at], order.paid.size + at + 1)
     } else {
-      row.entry is :correction and (row.to_buyer != 0 or row.from_seller != 0 or row.overpaid != 0)
+      row.kind is :correction and (row.to_buyer != 0 or row.from_seller != 0 or row.overpaid != 0)
     }
   }
 
@@ -51,7 +52,7 @@ pub fn rows(order: Order) -> List<Row> {
 
 fn piece_row(piece: Reversal, number: Int) -> Row {
   Row {
-    entry: :piece(number),
+    kind: :piece(number),
     to_buyer: piece.to_buyer(),
     from_seller: piece.from_seller(),
     overpaid: 0,
@@ -66,7 +67,7 @@ fn correction_row(order: Order, due: [Row]) -> Row {
   spec to_buyer_today = due.sum(row => row.to_buyer) + result.to_buyer
   spec from_seller_today = due.sum(row => row.from_seller) + result.from_seller
   claim never panics
-  claim result.entry is :correction
+  claim result.kind is :correction
   claim taken_so_far(order) + from_seller_today == order.refund.at_once().from_seller()
   claim given_so_far(order) + to_buyer_today == order.refund.at_once().to_buyer() + result.overpaid
   claim to_buyer_today >= 0 and result.overpaid >= 0
@@ -86,7 +87,7 @@ fn correction_row(order: Order, due: [Row]) -> Row {
 
   // A buyer can't be charged, so no more is taken back than the due pieces give them.
   to_buyer = max(owed_to_buyer, -due_to_buyer)
-  Row { entry: :correction, to_buyer, from_seller, overpaid: to_buyer - owed_to_buyer }
+  Row { kind: :correction, to_buyer, from_seller, overpaid: to_buyer - owed_to_buyer }
 }
 
 // One side of an order's corrections adds up to `total`, in this currency's smallest unit.
@@ -185,7 +186,7 @@ spec fn TooLarge.is_first_of(self, order: Order) -> Bool {
 }
 
 spec fn Row.is_for(self, piece: Reversal, number: Int) -> Bool {
-  @entry is :piece(shown)
+  @kind is :piece(shown)
     and shown == number
     and @to_buyer == piece.goods + piece.shipping - piece.return_fee
     and @from_seller + piece.commission == piece.seller_goods + piece.seller_shipping

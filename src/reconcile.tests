@@ -8,11 +8,11 @@ import ./sale { Terms }
 import ./samples { currency_of, dinar_order, euro_order, paying, refund_of, yen_order }
 
 fn piece(number: Int, to_buyer: i128, from_seller: i128) -> Row {
-  Row { entry: :piece(number), to_buyer, from_seller, overpaid: 0 }
+  Row { kind: :piece(number), to_buyer, from_seller, overpaid: 0 }
 }
 
 fn correction(to_buyer: i128, from_seller: i128, overpaid: i128 = 0) -> Row {
-  Row { entry: :correction, to_buyer, from_seller, overpaid }
+  Row { kind: :correction, to_buyer, from_seller, overpaid }
 }
 
 fn correcting(order: Order, amounts: [(Int, Int)]) -> Order {
@@ -56,7 +56,7 @@ fn written(ten_thousandths: i128) -> FourPlaces { FourPlaces.units(Int(ten_thous
 fn Order.record(edit self, paid_rows: [Row]) {
   for row in paid_rows {
     (to_buyer, from_seller) = (Int(row.to_buyer), Int(row.from_seller))
-    match row.entry {
+    match row.kind {
       :piece(_) => @paid = @paid + [
         Payment {
           to_buyer: written(@buyer_currency.ten_thousandths(to_buyer)),

@@ -18,7 +18,7 @@ pub fn of_rows(orders: [Order]) -> Text {
 }
 
 fn row_line(order: Order, id_and_seller: Str, row: Row) -> Text {
-  entry: Text = match row.entry {
+  entry: Text = match row.kind {
     :piece(number) => "{number}"
     :correction => "correction"
   }

@@ -20,7 +20,7 @@ fn total_of(order: Order) -> Total? {
       and total.account.currency == order.seller_currency
       and total.pieces + total.corrections == all_rows.sum(row => row.from_seller)
       and total.corrections
-        == all_rows.sum(row => if row.entry is :correction { row.from_seller } else { 0 })
+        == all_rows.sum(row => if row.kind is :correction { row.from_seller } else { 0 })
   }
 
   rows = reconcile.rows(order)
@@ -30,7 +30,7 @@ fn total_of(order: Order) -> Total? {
   }
 
   for row in rows {
-    match row.entry {
+    match row.kind {
       :piece(_) => total.pieces += row.from_seller
       :correction => total.corrections += row.from_seller
     }
