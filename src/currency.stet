@@ -71,7 +71,7 @@ pub spec fn Currency.is_same_rate(self, other: Currency, rate: ExchangeRate, rat
 }
 
 // Returns none if `written` has more decimal places than the currency does.
-pub fn Currency.amount(self, written: FourPlaces) -> Int? {
+pub fn Currency.smallest_units(self, written: FourPlaces) -> Int? {
   claim never panics
   claim if result is some(amount) { @is_worth(amount, written.units) }
   claim (result is not none) == @is_whole(written)
@@ -87,8 +87,8 @@ pub fn Currency.ten_thousandths(self, amount: Int) -> i128 {
   i128(amount) * @unit()
 }
 
-// The nearest number of smallest units, with halves going up.
-pub fn Currency.nearest(self, ten_thousandths: i128) -> i128 {
+// Halves go up.
+pub fn Currency.nearest_smallest_units(self, ten_thousandths: i128) -> i128 {
   require ten_thousandths >= 0
   claim is_nearest(result, ten_thousandths * @per_main_unit(), 10_000)
   claim 0 <= result <= ten_thousandths
@@ -113,4 +113,15 @@ pub fn Currency.format_ten_thousandths(self, count: i128) -> Text {
   while fraction.size > @places and fraction.ends_with("0") { _ = fraction.pop() }
   point = if fraction.is_empty() { "" } else { "." }
   "{sign}{size / 10_000}{point}{fraction}"
+}
+
+// The old function counts in hundredths of the main unit, whatever the currency.
+const ten_thousandths_per_hundredth = 100
+
+pub fn hundredths_to_ten_thousandths(hundredths: i128) -> i128 {
+  hundredths * ten_thousandths_per_hundredth
+}
+
+pub fn is_whole_hundredths(written: FourPlaces) -> Bool {
+  written.units % ten_thousandths_per_hundredth == 0
 }

@@ -18,12 +18,17 @@ test "an unknown code isn't given two places" {
 }
 
 test "an amount has to be a whole number of the smallest unit" {
-  expect currency_of("JPY").amount(1500) == 1500
-  expect currency_of("JPY").amount(1500.5) is none
-  expect currency_of("USD").amount(1.234) is none
-  expect currency_of("KWD").amount(1.234) == 1234
-  expect currency_of("USD").amount(-1.234) is none
-  expect currency_of("KWD").amount(-1.234) == -1234
+  expect currency_of("JPY").smallest_units(1500) == 1500
+  expect currency_of("JPY").smallest_units(1500.5) is none
+  expect currency_of("USD").smallest_units(1.234) is none
+  expect currency_of("KWD").smallest_units(1.234) == 1234
+  expect currency_of("USD").smallest_units(-1.234) is none
+  expect currency_of("KWD").smallest_units(-1.234) == -1234
+}
+
+test "the old function's hundredths are the same in every currency" {
+  expect hundredths_to_ten_thousandths(261_397) == 26_139_700
+  expect is_whole_hundredths(2613.97) and not is_whole_hundredths(each(2613.975, 0.0001))
 }
 
 test "a rate allows for both currencies' places" {
@@ -42,5 +47,5 @@ test "printing loses nothing" {
 test "a printed amount reads back" (amount: u32) {
   money = currency_of(each("JPY", "USD", "KWD", "CLF"))
   written = FourPlaces.read(money.format(amount)) else panic("it's a number")
-  expect money.amount(written) == Int(amount)
+  expect money.smallest_units(written) == Int(amount)
 }

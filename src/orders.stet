@@ -1,6 +1,6 @@
 // Reads the input: a policy, and orders with their refunds.
 import json { Json }
-import ./currency { Currency, ExchangeRate, FourPlaces, Written }
+import ./currency { Currency, ExchangeRate, FourPlaces, Written, is_whole_hundredths }
 import ./policy { ShippingCondition }
 import ./ratio { Amount, Ratio, is_nearest }
 import ./refund { Refund }
@@ -200,6 +200,8 @@ fn WrittenOrder.order(self, policy: Policy) -> Order {
     is_as_written(result, self) and is_under_its_condition(result, self, policy)
   }
 
+  claim if succeeds { result.refund.sale.terms.covers_return_fee() }
+
   // In the numbers that were written, the sale and the refund are converted to the nearest of the
   // seller's smallest units, however many places either currency has.
   spec refunded = @refund.sum(piece => piece.units)
@@ -232,29 +234,33 @@ fn WrittenOrder.order(self, policy: Policy) -> Order {
 
   if @buyer_currency == @seller_currency and @rate != 1 { fail Problem.rate_is_not_one }
   terms = Terms {
-    goods: amount_in(@buyer_currency, @goods, "goods"),
-    shipping: amount_in(@buyer_currency, @shipping, "shipping"),
-    kept_fees: amount_in(@seller_currency, @kept_fees, "kept_fees"),
-    return_fee: amount_in(@buyer_currency, @return_fee, "return_fee"),
+    goods: smallest_units_of(@buyer_currency, @goods, "goods"),
+    shipping: smallest_units_of(@buyer_currency, @shipping, "shipping"),
+    kept_fees: smallest_units_of(@seller_currency, @kept_fees, "kept_fees"),
+    return_fee: smallest_units_of(@buyer_currency, @return_fee, "return_fee"),
     rate: @buyer_currency.rate_to(@seller_currency, @rate),
     commission: @commission_percent.units,
   }
 
   sale = Sale.of(terms) else fail Problem.too_large
-  pieces = @refund.map(piece => Amount(amount_in(@buyer_currency, piece, "refund")))
+  pieces = @refund.map(piece => Amount(smallest_units_of(@buyer_currency, piece, "refund")))
   if pieces.has(0) { fail Problem.empty_piece }
   proof sums_have_same_worth(@buyer_currency, pieces, @refund)
   condition = (@refund_shipping else policy.refund_shipping).condition()
   refund = Refund.of(sale, condition, pieces) else fail Problem.exceeds_goods
   if @paid.size > pieces.size { fail Problem.too_many_payments }
-  paid = @paid.map(written => Payment {
-    to_buyer: paid_in(@buyer_currency, written.to_buyer, "to_buyer"),
-    from_seller: paid_in(@seller_currency, written.from_seller, "from_seller"),
-  })
+  for payment in @paid {
+    check_payment_places(@buyer_currency, payment.to_buyer, "to_buyer")
+    check_payment_places(@seller_currency, payment.from_seller, "from_seller")
+  }
 
   corrections = @corrections.map(written => Correction {
-    to_buyer: amount_in(@buyer_currency, written.to_buyer, "a correction's to_buyer"),
-    from_seller: amount_in(@seller_currency, written.from_seller, "a correction's from_seller"),
+    to_buyer: smallest_units_of(@buyer_currency, written.to_buyer, "a correction's to_buyer"),
+    from_seller: smallest_units_of(
+      @seller_currency,
+      written.from_seller,
+      "a correction's from_seller",
+    ),
   })
 
   if terms.return_fee > terms.goods + terms.shipping { fail Problem.fee_exceeds_sale }
@@ -270,7 +276,7 @@ fn WrittenOrder.order(self, policy: Policy) -> Order {
     seller_currency: @seller_currency,
     rate: @rate,
     refund,
-    paid,
+    paid: @paid,
     corrections,
   }
 }
@@ -310,14 +316,14 @@ spec fn WrittenOrder.has_room(self) -> Bool {
       <= (Int.max_value() - 1) * 10_000 * 1_000_000_000_000
 }
 
-fn amount_in(currency: Currency, written: FourPlaces, field: Str) -> Int {
-  currency.amount(written) else fail Problem.too_many_places(field, currency.code)
+fn smallest_units_of(currency: Currency, written: FourPlaces, field: Str) -> Int {
+  currency.smallest_units(written) else fail Problem.too_many_places(field, currency.code)
 }
 
 // The old function books two places in every currency, so a payment can always have that many.
-fn paid_in(currency: Currency, written: Written, field: Str) -> Written {
-  if written.units % 100 != 0 { _ = amount_in(currency, written, field) }
-  written
+fn check_payment_places(currency: Currency, written: Written, field: Str) {
+  is_allowed = is_whole_hundredths(written) or currency.smallest_units(written) is not none
+  if not is_allowed { fail Problem.too_many_places(field, currency.code) }
 }
 
 pub fn BadOrder.message(self) -> Text {

@@ -1,4 +1,5 @@
 // Runs the old function on sequences of pieces, and measures each against the entitlement.
+import ./currency { hundredths_to_ten_thousandths }
 import ./old_refund { Booking, OldOrder, OldRefund }
 import ./orders { Order }
 import ./policy { allows_shipping }
@@ -111,7 +112,7 @@ pub fn Outcome.of_each(order: Order, splits: [List<Amount>]) -> List<Outcome> {
       and every at, outcome in result { outcome.was_seen(order, splits[at]) }
   }
 
-  written = splits.map(pieces => pieces.map(piece => as_written(order, piece)))
+  written = splits.map(pieces => pieces.map(piece => buyer_ten_thousandths(order, piece)))
   bookings = OldRefund.replay(old_order(order), written)
   List.filled_by(splits.size, at => judge(order, splits[at], bookings[at]))
 }
@@ -121,7 +122,7 @@ pub fn old_bookings(order: Order) -> List<Booking> {
   claim were_booked(order, result)
 
   paid_pieces = order.refund.pieces[..order.paid.size]
-  OldRefund.book(old_order(order), paid_pieces.map(piece => as_written(order, piece)))
+  OldRefund.book(old_order(order), paid_pieces.map(piece => buyer_ten_thousandths(order, piece)))
 }
 
 // Whether the old function has been run on this order's paid pieces, and booked these.
@@ -140,12 +141,13 @@ fn judge(order: Order, pieces: [Amount], bookings: [Booking]) -> Outcome {
   // The new function's pieces add up to this however they're split, so it needn't be run on them.
   owed = order.refund.at_once()
   charged = order.seller_currency.ten_thousandths(order.refund.sale.commission)
+  taken = ten_thousandths_booked(bookings, booking => booking.from_seller)
+  given = ten_thousandths_booked(bookings, booking => booking.to_buyer)
+  returned = ten_thousandths_booked(bookings, booking => booking.commission)
   Outcome {
-    seller_stray: order.seller_currency.ten_thousandths(owed.from_seller())
-      - booked(bookings, booking => booking.from_seller),
-    buyer_stray: booked(bookings, booking => booking.to_buyer)
-      - order.buyer_currency.ten_thousandths(owed.to_buyer()),
-    excess_commission: max(booked(bookings, booking => booking.commission) - charged, 0),
+    seller_stray: order.seller_currency.ten_thousandths(owed.from_seller()) - taken,
+    buyer_stray: given - order.buyer_currency.ten_thousandths(owed.to_buyer()),
+    excess_commission: max(returned - charged, 0),
     shipping: judge_shipping(order, pieces, bookings),
   }
 }
@@ -155,8 +157,8 @@ fn old_order(order: Order) -> OldOrder {
 
   terms = order.refund.sale.terms
   OldOrder {
-    goods: as_written(order, terms.goods),
-    shipping: as_written(order, terms.shipping),
+    goods: buyer_ten_thousandths(order, terms.goods),
+    shipping: buyer_ten_thousandths(order, terms.shipping),
     rate_trillionths: order.rate.units,
     commission_millionths: terms.commission,
     shipping_threshold_millionths: order.refund.condition.threshold(),
@@ -164,13 +166,13 @@ fn old_order(order: Order) -> OldOrder {
 }
 
 // This fits an Int, since the order's amounts were read as ten-thousandths.
-fn as_written(order: Order, amount: Amount) -> Int {
+fn buyer_ten_thousandths(order: Order, amount: Amount) -> Int {
   Int(order.buyer_currency.ten_thousandths(amount))
 }
 
-// Adds up one column of the old function's cents, as ten-thousandths.
-fn booked(bookings: [Booking], cents: fn(Booking) -> Int) -> i128 {
-  bookings.sum(booking => i128(cents(booking))) * 100
+// Adds up one of the bookings' amounts.
+fn ten_thousandths_booked(bookings: [Booking], hundredths: fn(Booking) -> Int) -> i128 {
+  hundredths_to_ten_thousandths(bookings.sum(booking => i128(hundredths(booking))))
 }
 
 fn judge_shipping(order: Order, pieces: [Amount], bookings: [Booking]) -> Shipping {
@@ -180,7 +182,7 @@ fn judge_shipping(order: Order, pieces: [Amount], bookings: [Booking]) -> Shippi
     return if refund.condition.is_met(pieces[..at + 1].sum(), terms.goods) {
       :right
     } else {
-      :early(i128(bookings[at].shipping) * 100)
+      :early(hundredths_to_ten_thousandths(bookings[at].shipping))
     }
   }
 

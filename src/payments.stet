@@ -1,4 +1,5 @@
 // Compares what has been paid for an order's pieces with what they come to now.
+import ./currency { hundredths_to_ten_thousandths }
 import ./entitlement { Reversal }
 import ./old_refund { Booking }
 import ./orders { Order, Payment }
@@ -76,8 +77,8 @@ fn is_by_new(order: Order, paid: Payment, due: Reversal) -> Bool {
 }
 
 fn is_by_old(order: Order, paid: Payment, booking: Booking) -> Bool {
-  is_within_fee(order, paid, i128(booking.to_buyer) * 100)
-    and paid.from_seller.units == i128(booking.from_seller) * 100
+  is_within_fee(order, paid, hundredths_to_ten_thousandths(booking.to_buyer))
+    and paid.from_seller.units == hundredths_to_ten_thousandths(booking.from_seller)
 }
 
 // Whether the buyer got these ten-thousandths, less anything from zero to the return fee.

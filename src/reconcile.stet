@@ -133,11 +133,15 @@ pub fn TooLarge.message(self) -> Text {
 }
 
 fn paid_to_buyer(order: Order) -> i128 {
-  order.buyer_currency.nearest(total(order.paid.map(payment => payment.to_buyer.units)))
+  order.buyer_currency.nearest_smallest_units(
+    total(order.paid.map(payment => payment.to_buyer.units))
+  )
 }
 
 fn paid_by_seller(order: Order) -> i128 {
-  order.seller_currency.nearest(total(order.paid.map(payment => payment.from_seller.units)))
+  order.seller_currency.nearest_smallest_units(
+    total(order.paid.map(payment => payment.from_seller.units))
+  )
 }
 
 fn total(amounts: [Int]) -> i128 {

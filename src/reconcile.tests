@@ -1,4 +1,4 @@
-import ./currency { FourPlaces }
+import ./currency { FourPlaces, hundredths_to_ten_thousandths }
 import ./orders { Correction }
 import ./outcome
 import ./payments
@@ -95,8 +95,8 @@ test "rounds of paying and recording end at the totals of one refund" (
       booking = outcome.old_bookings(listed)[at]
       by_hand = buyer_currency.ten_thousandths(min(Int(step.by_hand else 0), terms.return_fee))
       payment = Payment {
-        to_buyer: written(max(i128(booking.to_buyer) * 100 - by_hand, 0)),
-        from_seller: written(i128(booking.from_seller) * 100),
+        to_buyer: written(max(hundredths_to_ten_thousandths(booking.to_buyer) - by_hand, 0)),
+        from_seller: written(hundredths_to_ten_thousandths(booking.from_seller)),
       }
 
       order = Order { ..order, paid: order.paid + [payment] }
