@@ -1,6 +1,6 @@
 // Runs the old function on sequences of pieces, and measures each against the entitlement.
 import ./currency { hundredths_to_ten_thousandths }
-import ./old_refund { Booking, OldOrder, OldRefund }
+import ./old_refund { Booking, OldRefund, is_same_order, is_same_split, old_order, old_split }
 import ./orders { Order }
 import ./policy { allows_shipping }
 import ./ratio { Amount }
@@ -34,20 +34,6 @@ pub spec fn Outcome.was_seen(self, order: Order, pieces: [Amount]) -> Bool {
         and @is_left_by(order, pieces, bookings[at])
     }
   }
-}
-
-spec fn is_same_order(sold: OldOrder, order: Order) -> Bool {
-  terms = order.refund.sale.terms
-  order.buyer_currency.is_worth(terms.goods, sold.goods)
-    and order.buyer_currency.is_worth(terms.shipping, sold.shipping)
-    and sold.rate_trillionths == order.rate.units
-    and sold.commission_millionths == terms.commission
-    and sold.shipping_threshold_millionths == order.refund.condition.threshold()
-}
-
-spec fn is_same_split(written: [Int], order: Order, pieces: [Amount]) -> Bool {
-  written.size == pieces.size
-    and every at, piece in pieces { order.buyer_currency.is_worth(piece, written[at]) }
 }
 
 // Whether this is what the bookings leave behind. Each stray amount, taken with what was booked,
@@ -112,26 +98,8 @@ pub fn Outcome.of_each(order: Order, splits: [List<Amount>]) -> List<Outcome> {
       and every at, outcome in result { outcome.was_seen(order, splits[at]) }
   }
 
-  written = splits.map(pieces => pieces.map(piece => buyer_ten_thousandths(order, piece)))
-  bookings = OldRefund.replay(old_order(order), written)
+  bookings = OldRefund.replay(old_order(order), splits.map(pieces => old_split(order, pieces)))
   List.filled_by(splits.size, at => judge(order, splits[at], bookings[at]))
-}
-
-// What the old function books for the pieces that have been paid, as far as it can count.
-pub fn old_bookings(order: Order) -> List<Booking> {
-  claim were_booked(order, result)
-
-  paid_pieces = order.refund.pieces[..order.paid.size]
-  OldRefund.book(old_order(order), paid_pieces.map(piece => buyer_ten_thousandths(order, piece)))
-}
-
-// Whether the old function has been run on this order's paid pieces, and booked these.
-pub spec fn were_booked(order: Order, bookings: [Booking]) -> Bool {
-  any OldRefund.book(sold, split) returned booked {
-    booked == bookings
-      and is_same_order(sold, order)
-      and is_same_split(split, order, order.refund.pieces[..order.paid.size])
-  }
 }
 
 fn judge(order: Order, pieces: [Amount], bookings: [Booking]) -> Outcome {
@@ -150,24 +118,6 @@ fn judge(order: Order, pieces: [Amount], bookings: [Booking]) -> Outcome {
     excess_commission: max(returned - charged, 0),
     shipping: judge_shipping(order, pieces, bookings),
   }
-}
-
-fn old_order(order: Order) -> OldOrder {
-  claim is_same_order(result, order)
-
-  terms = order.refund.sale.terms
-  OldOrder {
-    goods: buyer_ten_thousandths(order, terms.goods),
-    shipping: buyer_ten_thousandths(order, terms.shipping),
-    rate_trillionths: order.rate.units,
-    commission_millionths: terms.commission,
-    shipping_threshold_millionths: order.refund.condition.threshold(),
-  }
-}
-
-// This fits an Int, since the order's amounts were read as ten-thousandths.
-fn buyer_ten_thousandths(order: Order, amount: Amount) -> Int {
-  Int(order.buyer_currency.ten_thousandths(amount))
 }
 
 // Adds up one of the bookings' amounts.

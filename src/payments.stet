@@ -1,9 +1,8 @@
 // Compares what has been paid for an order's pieces with what they come to now.
 import ./currency { hundredths_to_ten_thousandths }
 import ./entitlement { Reversal }
-import ./old_refund { Booking }
+import ./old_refund { Booking, old_bookings, were_booked }
 import ./orders { Order, Payment }
-import ./outcome { old_bookings, were_booked }
 import ./refund { Refund, only_the_fee_changes }
 
 // The order's piece at this position was paid as something other than `due`.

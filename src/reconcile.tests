@@ -1,6 +1,6 @@
 import ./currency { FourPlaces, hundredths_to_ten_thousandths }
+import ./old_refund { old_bookings }
 import ./orders { Correction }
-import ./outcome
 import ./payments
 import ./policy { ShippingCondition }
 import ./ratio { Amount, Millionths }
@@ -92,7 +92,7 @@ test "rounds of paying and recording end at the totals of one refund" (
     order = Order { ..order, refund: refund_of(terms, condition, pieces[..at + 1]) }
     if step.is_old {
       listed = Order { ..order, paid: order.paid + [Payment { to_buyer: 0, from_seller: 0 }] }
-      booking = outcome.old_bookings(listed)[at]
+      booking = old_bookings(listed)[at]
       by_hand = buyer_currency.ten_thousandths(min(Int(step.by_hand else 0), terms.return_fee))
       payment = Payment {
         to_buyer: written(max(hundredths_to_ten_thousandths(booking.to_buyer) - by_hand, 0)),
