@@ -62,12 +62,12 @@ fn run_settle(file: cli.File?) -> u8 {
   // An input that was read is never refused for payments that all agree.
   claim if fails :bad_input(_) {
     read_orders failed _ or any read_orders returned given {
-      any order in given { not payments.all_agree(order, order.refund.reversals()) }
+      any order in given { not payments.all_explained(order, :exact) }
     }
   }
 
   all_orders = read_orders(file)
-  payments.check(all_orders) catch mismatch { fail Failure.bad_input(mismatch.message()) }
+  payments.check_exact(all_orders) catch mismatch { fail Failure.bad_input(mismatch.message()) }
   print(all_orders.map(order => statement.text(order)).join("\n"))
   0
 }
@@ -91,15 +91,15 @@ fn run_audit(file: cli.File?, options: AuditOptions) -> u8 {
 
 fn run_reconcile(file: cli.File?, options: ReconcileOptions) -> u8 {
   // Nothing is listed for an order that may have been edited since it was paid.
-  claim before sheet.of_rows(listed) { payments.check_allowing_old(listed) returned _ }
-  claim before sheet.of_totals(listed) { payments.check_allowing_old(listed) returned _ }
+  claim before sheet.of_rows(listed) { payments.check_correctable(listed) returned _ }
+  claim before sheet.of_totals(listed) { payments.check_correctable(listed) returned _ }
 
   // Nor for one whose corrections are too large.
   claim before sheet.of_rows(listed) { reconcile.check_corrections(listed) returned _ }
   claim before sheet.of_totals(listed) { reconcile.check_corrections(listed) returned _ }
 
   all_orders = read_orders(file)
-  payments.check_allowing_old(all_orders) catch mismatch {
+  payments.check_correctable(all_orders) catch mismatch {
     fail Failure.bad_input(mismatch.message())
   }
 

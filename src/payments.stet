@@ -9,45 +9,47 @@ import ./refund { Refund, only_the_fee_changes }
 pub data Mismatch { order: Order, at: Size, due: Reversal }
 
 // Which payments are accepted for a piece.
-type Rule =
+pub type Rule =
   | exact  // just what it comes to
   // what either function gives it before any return fee, with up to the whole fee off the buyer's
-  | either_function(old_bookings: List<Booking>)
+  | correctable(old_bookings: List<Booking>)
 
-// Fails with the first Mismatch of the first order that has one.
-pub fn check(orders: [Order]) {
-  claim succeeds == every order in orders { all_agree(order, order.refund.reversals()) }
+// Accepts only what each piece comes to. Fails with the first Mismatch of the first order that has
+// one.
+pub fn check_exact(orders: [Order]) {
+  claim succeeds == every order in orders { all_explained(order, :exact) }
   claim if fails mismatch {
     any at, order in orders {
       mismatch.is_first_of(order, :exact)
-        and every earlier in orders[..at] { all_agree(earlier, earlier.refund.reversals()) }
+        and every earlier in orders[..at] { all_explained(earlier, :exact) }
     }
   }
 
-  for order in orders { check_order(order, :exact) }
+  for order in orders { check_under(order, :exact) }
 }
 
-// The same, but the old function can have paid a piece, and any of the fee can have come off it.
-pub fn check_allowing_old(orders: [Order]) {
+// Accepts what a correction can put right: either function can have paid a piece, and any of the
+// return fee can have come off it. Fails with the first Mismatch of the first order that has one.
+pub fn check_correctable(orders: [Order]) {
   claim if succeeds {
-    every order in orders { is_accepted(order) }
+    every order in orders { is_correctable(order) }
   }
 
   claim if fails mismatch {
     any at, order in orders {
-      every earlier in orders[..at] { is_accepted(earlier) }
+      every earlier in orders[..at] { is_correctable(earlier) }
         and any old_bookings(given) returned bookings {
           given == order
             and were_booked(order, bookings)
-            and mismatch.is_first_of(order, :either_function(bookings))
+            and mismatch.is_first_of(order, :correctable(bookings))
         }
     }
   }
 
-  for order in orders { check_order(order, :either_function(old_bookings(order))) }
+  for order in orders { check_under(order, :correctable(old_bookings(order))) }
 }
 
-fn check_order(order: Order, rule: Rule) {
+fn check_under(order: Order, rule: Rule) {
   claim never panics
   claim succeeds == all_explained(order, rule)
   claim if fails mismatch { mismatch.is_first_of(order, rule) }
@@ -57,7 +59,7 @@ fn check_order(order: Order, rule: Rule) {
     due = reversals[at]
     is_allowed = match rule {
       :exact => is_as_due(order, paid, due)
-      :either_function(bookings) =>
+      :correctable(bookings) =>
         is_by_new(order, paid, due) or (at < bookings.size and is_by_old(order, paid, bookings[at]))
     }
 
@@ -86,31 +88,16 @@ fn is_within_fee(order: Order, paid: Payment, before_fee: i128) -> Bool {
   paid.to_buyer.units <= before_fee <= paid.to_buyer.units + fee
 }
 
-// Whether each payment is just what the piece in the same position comes to.
-pub spec fn all_agree(order: Order, pieces: [Reversal]) -> Bool {
-  order.paid.size <= pieces.size
-    and every at, payment in order.paid { agrees(order, payment, pieces[at]) }
-}
-
-spec fn agrees(order: Order, payment: Payment, piece: Reversal) -> Bool {
-  from_seller = piece.seller_goods + piece.seller_shipping - piece.commission
-  order.buyer_currency.is_worth(
-    piece.goods + piece.shipping - piece.return_fee,
-    payment.to_buyer.units,
-  ) and order.seller_currency.is_worth(from_seller, payment.from_seller.units)
-}
-
 // Whether the old function has been run on this order, and one function or the other accounts for
 // each payment.
-pub spec fn is_accepted(order: Order) -> Bool {
+spec fn is_correctable(order: Order) -> Bool {
   any old_bookings(given) returned bookings {
-    given == order
-      and were_booked(order, bookings)
-      and all_explained(order, :either_function(bookings))
+    given == order and were_booked(order, bookings) and all_explained(order, :correctable(bookings))
   }
 }
 
-spec fn all_explained(order: Order, rule: Rule) -> Bool {
+// Whether the rule accepts each of the order's payments.
+pub spec fn all_explained(order: Order, rule: Rule) -> Bool {
   every at in 0..order.paid.size { is_explained(order, rule, at) }
 }
 
@@ -119,9 +106,16 @@ spec fn is_explained(order: Order, rule: Rule, at: Int) -> Bool {
   0 <= at < min(order.paid.size, pieces.size) and match rule {
     :exact => agrees(order, order.paid[at], pieces[at])
     // Both amounts have to come from the same function.
-    :either_function(bookings) => agrees_but_for_fee(order, order.paid[at], pieces[at])
+    :correctable(bookings) => agrees_but_for_fee(order, order.paid[at], pieces[at])
       or (at < bookings.size and is_booked_but_for_fee(order, order.paid[at], bookings[at]))
   }
+}
+
+spec fn agrees(order: Order, payment: Payment, piece: Reversal) -> Bool {
+  to_buyer = piece.goods + piece.shipping - piece.return_fee
+  from_seller = piece.seller_goods + piece.seller_shipping - piece.commission
+  order.buyer_currency.is_worth(to_buyer, payment.to_buyer.units)
+    and order.seller_currency.is_worth(from_seller, payment.from_seller.units)
 }
 
 spec fn agrees_but_for_fee(order: Order, payment: Payment, piece: Reversal) -> Bool {
@@ -162,7 +156,7 @@ pub proof fn right_payment_stays_accepted(
   require order.refund.grew_from(earlier) and at < min(order.paid.size, earlier.pieces.size)
   require agrees(order, order.paid[at], earlier.reversals()[at])
 
-  claim is_explained(order, :either_function(bookings), at)
+  claim is_explained(order, :correctable(bookings), at)
 
   only_the_fee_changes(earlier, order.refund)
 }

@@ -3,7 +3,7 @@ import ./samples { currency_of, dinar_order, euro_order, paying, refund_of, yen_
 
 // The position of the first payment that neither function accounts for.
 fn first_refused(order: Order) -> Int? {
-  check_allowing_old([order]) catch mismatch { return mismatch.at }
+  check_correctable([order]) catch mismatch { return mismatch.at }
   none
 }
 

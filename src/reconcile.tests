@@ -105,7 +105,7 @@ test "rounds of paying and recording end at the totals of one refund" (
       order.record(rows(order))
     }
 
-    payments.check_allowing_old([order])
+    payments.check_correctable([order])
     check_corrections([order])
   }
 

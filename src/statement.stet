@@ -4,7 +4,7 @@ import unicode
 import ./entitlement { Reversal }
 import ./names
 import ./orders { Order }
-import ./payments { all_agree }
+import ./payments { all_explained }
 
 pub fn heading(order: Order) -> Text {
   // Direction marks and line separators could disturb a statement too.
@@ -22,7 +22,7 @@ fn has_return_fee(order: Order) -> Bool { order.refund.sale.terms.return_fee > 0
 
 pub fn text(order: Order) -> Text {
   // No statement contradicts what has been paid, or its later pieces could pay something twice.
-  proved require all_agree(order, order.refund.reversals())
+  proved require all_explained(order, :exact)
 
   (buyer, seller) = (order.buyer_currency.code, order.seller_currency.code)
   var rows: List<List<Text>> = [
