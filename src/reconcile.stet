@@ -2,8 +2,8 @@
 import ./currency { Currency }
 import ./entitlement { Reversal }
 import ./orders { Order, Payment }
-import ./ratio { is_nearest }
 import ./refund { Refund, only_the_fee_changes }
+import ./tally { Tally, given_so_far, taken_so_far, wide_sum }
 
 // The sheet has this in its column "entry".
 pub type RowKind = piece(number: Int) | correction
@@ -75,15 +75,10 @@ fn correction_row(order: Order, due: [Row]) -> Row {
 
   // The paid pieces come to the whole refund, less those that are due.
   whole = order.refund.at_once()
-  due_to_buyer = total(due.map(row => Int(row.to_buyer)))
-  owed_to_buyer = whole.to_buyer()
-    - due_to_buyer
-    - paid_to_buyer(order)
-    - total(order.corrections.map(booked => booked.to_buyer))
-  from_seller = whole.from_seller()
-    - total(due.map(row => Int(row.from_seller)))
-    - paid_by_seller(order)
-    - total(order.corrections.map(booked => booked.from_seller))
+  due_to_buyer = wide_sum(due.map(row => Int(row.to_buyer)))
+  due_from_seller = wide_sum(due.map(row => Int(row.from_seller)))
+  owed_to_buyer = whole.to_buyer() - due_to_buyer - Tally.to_buyer(order).total()
+  from_seller = whole.from_seller() - due_from_seller - Tally.from_seller(order).total()
 
   // A buyer can't be charged, so no more is taken back than the due pieces give them.
   to_buyer = max(owed_to_buyer, -due_to_buyer)
@@ -117,40 +112,19 @@ fn check_order(order: Order) {
   claim if fails refused { refused.is_first_of(order) }
 
   sale = order.refund.sale
-  to_buyer = total(order.corrections.map(booked => booked.to_buyer))
-  if not (-paid_to_buyer(order) <= to_buyer <= sale.terms.goods + sale.terms.shipping) {
-    fail TooLarge { id: order.id, currency: order.buyer_currency, total: to_buyer }
+  given = Tally.to_buyer(order)
+  if not (-given.paid <= given.corrected <= sale.terms.goods + sale.terms.shipping) {
+    fail TooLarge { id: order.id, currency: order.buyer_currency, total: given.corrected }
   }
 
-  from_seller = total(order.corrections.map(booked => booked.from_seller))
-  if not (-paid_by_seller(order) <= from_seller <= sale.seller_goods + sale.seller_shipping) {
-    fail TooLarge { id: order.id, currency: order.seller_currency, total: from_seller }
+  taken = Tally.from_seller(order)
+  if not (-taken.paid <= taken.corrected <= sale.seller_goods + sale.seller_shipping) {
+    fail TooLarge { id: order.id, currency: order.seller_currency, total: taken.corrected }
   }
 }
 
 pub fn TooLarge.message(self) -> Text {
   "order {@id}: corrections of {@currency.format(@total)} {@currency} are too large"
-}
-
-fn paid_to_buyer(order: Order) -> i128 {
-  order.buyer_currency.nearest_smallest_units(
-    total(order.paid.map(payment => payment.to_buyer.units))
-  )
-}
-
-fn paid_by_seller(order: Order) -> i128 {
-  order.seller_currency.nearest_smallest_units(
-    total(order.paid.map(payment => payment.from_seller.units))
-  )
-}
-
-fn total(amounts: [Int]) -> i128 {
-  claim never panics
-  claim result == amounts.sum()
-  claim -(1 << 120) <= result <= 1 << 120
-
-  proof sum_bounds(amounts, amount => amount, Int.min_value(), Int.max_value())
-  amounts.sum(amount => i128(amount))
 }
 
 fn Row.is_zero(self) -> Bool { @to_buyer == 0 and @from_seller == 0 and @overpaid == 0 }
@@ -195,24 +169,6 @@ spec fn Row.is_for(self, piece: Reversal, number: Int) -> Bool {
     and @to_buyer == piece.goods + piece.shipping - piece.return_fee
     and @from_seller + piece.commission == piece.seller_goods + piece.seller_shipping
     and @overpaid == 0
-}
-
-// What the order's payments and corrections have given the buyer.
-spec fn given_so_far(order: Order) -> Int {
-  rounded(order.buyer_currency, order.paid.sum(payment => payment.to_buyer.units))
-    + order.corrections.sum(booked => booked.to_buyer)
-}
-
-spec fn taken_so_far(order: Order) -> Int {
-  rounded(order.seller_currency, order.paid.sum(payment => payment.from_seller.units))
-    + order.corrections.sum(booked => booked.from_seller)
-}
-
-// In smallest units. This is exact, unless the old function has left a fraction of one.
-spec fn rounded(currency: Currency, ten_thousandths: Int) -> Int {
-  claim is_nearest(result, ten_thousandths * currency.per_main_unit(), 10_000)
-
-  (ten_thousandths * currency.per_main_unit() + 5000).floor_div(10_000)
 }
 
 // Once an order's rows are recorded, its next rows pay nothing, and show the same `overpaid`.
