@@ -8,11 +8,11 @@ import io
 import json
 import system
 import ./audit { Audit }
+import ./correction_limits
 import ./names
 import ./old_refund { OldRefund }
 import ./orders { Order }
 import ./payments
-import ./reconcile
 import ./report
 import ./sheet
 import ./splits { Count, PieceCount, Search }
@@ -95,17 +95,15 @@ fn run_reconcile(file: cli.File?, options: ReconcileOptions) -> u8 {
   claim before sheet.of_totals(listed) { payments.check_correctable(listed) returned _ }
 
   // Nor for one whose corrections are too large.
-  claim before sheet.of_rows(listed) { reconcile.check_corrections(listed) returned _ }
-  claim before sheet.of_totals(listed) { reconcile.check_corrections(listed) returned _ }
+  claim before sheet.of_rows(listed) { correction_limits.check(listed) returned _ }
+  claim before sheet.of_totals(listed) { correction_limits.check(listed) returned _ }
 
   all_orders = read_orders(file)
   payments.check_correctable(all_orders) catch mismatch {
     fail Failure.bad_input(mismatch.message())
   }
 
-  reconcile.check_corrections(all_orders) catch refused {
-    fail Failure.bad_input(refused.message())
-  }
+  correction_limits.check(all_orders) catch refused { fail Failure.bad_input(refused.message()) }
 
   print(if options.totals { sheet.of_totals(all_orders) } else { sheet.of_rows(all_orders) })
   0
