@@ -1,14 +1,12 @@
 // Tries many splits of an order's refund on the old function, and keeps the worst for each harm.
 import ./old_refund { OldRefund }
-import ./orders { Order }
+import ./orders { Order, Party }
 import ./outcome { Outcome }
 import ./policy { is_just_short }
 import ./ratio { Amount }
 import ./splits { Count, Coverage, Search, Splits, has_each_split, is_allowed, is_cut_at }
 
-pub type Party = buyer | seller
-
-pub table Harm      | title: Str                 | currency: Party {
+pub table Harm      | title: Str                 | in_currency_of: Party {
   seller_gain       | "seller gains"             | :seller
   seller_loss       | "seller loses"             | :seller
   buyer_gain        | "buyer gains"              | :buyer

@@ -17,6 +17,15 @@ pub data Order {
   corrections: List<Correction> = [],  // those already booked
 } where paid.size <= refund.pieces.size
 
+pub type Party = buyer | seller
+
+pub fn Order.currency_of(self, party: Party) -> read Currency {
+  match party {
+    :buyer => @buyer_currency
+    :seller => @seller_currency
+  }
+}
+
 // What was paid for one piece, in the buyer's currency and in the seller's. These are in main
 // units, since the old function books fractions of a smallest one.
 pub data Payment { to_buyer: Written, from_seller: Written }

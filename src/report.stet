@@ -55,11 +55,7 @@ fn row(order: Order, finding: Finding) -> List<Text> {
 }
 
 fn money(order: Order, harm: Harm, ten_thousandths: i128) -> Text {
-  currency = match harm.currency {
-    :buyer => order.buyer_currency
-    :seller => order.seller_currency
-  }
-
+  currency = order.currency_of(harm.in_currency_of)
   "{currency.format_ten_thousandths(ten_thousandths)} {currency}"
 }
 

@@ -1,9 +1,9 @@
 // What `settle` prints: each piece of an order's refund, and where that leaves the seller.
 import printf
-import unicode
+import unicode { Align }
 import ./entitlement { Reversal }
 import ./names
-import ./orders { Order }
+import ./orders { Order, Party }
 import ./payments { all_explained }
 
 pub fn heading(order: Order) -> Text {
@@ -12,54 +12,66 @@ pub fn heading(order: Order) -> Text {
   rate = order.rate.text().without_trailing_zeros()
   refunded = order.buyer_currency.format(order.refund.total)
   goods = order.buyer_currency.format(order.refund.sale.terms.goods)
-  "Order {id}: {refunded} of {goods} {order.buyer_currency} refunded, at {rate} {order.seller_currency} per {order.buyer_currency}\n"
+  "Order {id}: {refunded} of {goods} {order.buyer_currency} refunded,"
+    + " at {rate} {order.seller_currency} per {order.buyer_currency}\n"
 }
 
-// Only an order with a return fee has this column, which comes after the shipping.
-const return_fee_column = 3
+// The columns of amounts, from left to right.
+table Column  | title: Str    | in_currency_of: Party {
+  goods       | "goods"       | :buyer
+  shipping    | "shipping"    | :buyer
+  return_fee  | "return fee"  | :buyer
+  to_buyer    | "to buyer"    | :buyer
+  converted   | "converted"   | :seller
+  commission  | "commission"  | :seller
+  from_seller | "from seller" | :seller
+}
 
-fn has_return_fee(order: Order) -> Bool { order.refund.sale.terms.return_fee > 0 }
+fn Column.amount(self, reversal: Reversal) -> Int {
+  match self {
+    :goods => reversal.goods
+    :shipping => reversal.shipping
+    :return_fee => reversal.return_fee
+    :to_buyer => reversal.to_buyer()
+    :converted => reversal.seller_goods + reversal.seller_shipping
+    :commission => reversal.commission
+    :from_seller => reversal.from_seller()
+  }
+}
+
+fn Column.is_shown_for(self, order: Order) -> Bool {
+  self is not :return_fee or order.refund.sale.terms.return_fee > 0
+}
 
 pub fn text(order: Order) -> Text {
   // No statement contradicts what has been paid, or its later pieces could pay something twice.
   proved require all_explained(order, :exact)
 
-  (buyer, seller) = (order.buyer_currency.code, order.seller_currency.code)
+  columns = Column.all.filter(column => column.is_shown_for(order))
   var rows: List<List<Text>> = [
-    ["piece", "goods", "shipping", "to buyer", "converted", "commission", "from seller"],
-    ["", buyer, buyer, buyer, seller, seller, seller],
+    row("piece", columns, column => column.title),
+    row("", columns, column => order.currency_of(column.in_currency_of).code),
   ]
 
-  if has_return_fee(order) {
-    rows[0].insert(return_fee_column, "return fee")
-    rows[1].insert(return_fee_column, buyer)
+  for at, reversal in order.refund.reversals() {
+    rows.push(amounts_row(order, "{at + 1}", columns, reversal))
   }
 
-  for at, reversal in order.refund.reversals() { rows.push(row(order, "{at + 1}", reversal)) }
   total = order.refund.at_once()
-  rows.push(row(order, "total", total))
+  rows.push(amounts_row(order, "total", columns, total))
 
-  heading(order)
-    + unicode.format_table(rows, [:left, :right, :right, :right, :right, :right, :right, :right])
-    + balance(order, total)
+  alignments = [Align.left] + List.filled(columns.size, Align.right)
+  heading(order) + unicode.format_table(rows, alignments) + balance(order, total)
 }
 
-fn row(order: Order, label: Str, reversal: Reversal) -> List<Text> {
-  var cells: List<Text> = [
-    label,
-    order.buyer_currency.format(reversal.goods),
-    order.buyer_currency.format(reversal.shipping),
-    order.buyer_currency.format(reversal.to_buyer()),
-    order.seller_currency.format(reversal.seller_goods + reversal.seller_shipping),
-    order.seller_currency.format(reversal.commission),
-    order.seller_currency.format(reversal.from_seller()),
-  ]
+fn amounts_row(order: Order, label: Str, columns: [Column], reversal: Reversal) -> List<Text> {
+  row(label, columns, column => {
+    order.currency_of(column.in_currency_of).format(column.amount(reversal))
+  })
+}
 
-  if has_return_fee(order) {
-    cells.insert(return_fee_column, order.buyer_currency.format(reversal.return_fee))
-  }
-
-  cells
+fn row(label: Str, columns: [Column], cell: fn(Column) -> Text) -> List<Text> {
+  List.filled_by(1 + columns.size, at => if at == 0 { label } else { cell(columns[at - 1]) })
 }
 
 fn balance(order: Order, total: Reversal) -> Text {
