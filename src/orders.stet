@@ -203,6 +203,7 @@ fn WrittenCondition.condition(self) -> ShippingCondition {
   }
 }
 
+// Fails with the first fault that it finds, so the order of the checks decides which is reported.
 fn WrittenOrder.order(self, policy: Policy) -> Order {
   claim never panics
   claim if succeeds {
@@ -272,6 +273,7 @@ fn WrittenOrder.order(self, policy: Policy) -> Order {
     ),
   })
 
+  // This comes last, since any other fault is reported ahead of too large a return fee.
   if terms.return_fee > terms.goods + terms.shipping { fail Problem.fee_exceeds_sale }
 
   // The goods, the shipping and the refund are each converted at the same scaled rate.

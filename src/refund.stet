@@ -62,14 +62,6 @@ pub fn Refund.reversals(self) -> List<Reversal> {
   claim result.sum(reversal => reversal.goods) <= @sale.terms.goods
   claim result.sum(reversal => reversal.shipping) <= @sale.terms.shipping
 
-  // A piece includes shipping only if the pieces up to it meet the policy's condition.
-  claim every at, reversal in result {
-    if reversal.shipping > 0 or reversal.seller_shipping > 0 {
-      allows_shipping(@condition, @pieces[..at + 1].sum(), @sale.terms.goods)
-        and reversal.shipping == @sale.terms.shipping
-    }
-  }
-
   // The first piece that meets the condition has all of the shipping, and no other has any.
   claim every at, reversal in result {
     if is_first_to_allow_shipping(self, at) {
@@ -131,26 +123,6 @@ pub proof fn paid_pieces_never_change(earlier: Refund, later: Refund) {
   claim earlier.reversals().is_prefix_of(later.reversals())
 }
 
-// A return fee changes nothing but what the buyer gets: not the shipping, the commission, or what
-// the seller pays or is left with.
-pub proof fn return_fee_only_affects_the_buyer(with_fee: Refund, without: Refund) {
-  require without.sale.terms == Terms { ..with_fee.sale.terms, return_fee: 0 }
-  require without.condition == with_fee.condition and without.pieces == with_fee.pieces
-
-  claim without.sale.payout() == with_fee.sale.payout()
-  claim without.at_once() == Reversal { ..with_fee.at_once(), return_fee: 0 }
-  claim every at, piece in with_fee.reversals() {
-    without.reversals()[at] == Reversal { ..piece, return_fee: 0 }
-  }
-
-  // Only one number is nearest, so the same terms convert to the same amounts.
-  (sale, other) = (with_fee.sale, without.sale)
-  converts_one_way(sale.terms.rate, sale.terms.goods, sale.seller_goods, other.seller_goods)
-  converts_one_way(
-    sale.terms.rate, sale.terms.shipping, sale.seller_shipping, other.seller_shipping,
-  )
-}
-
 // Whether this is `earlier`, with any pieces added at the end and any rise in its return fee.
 pub spec fn Refund.grew_from(self, earlier: Refund) -> Bool {
   fee = earlier.sale.terms.return_fee
@@ -160,16 +132,25 @@ pub spec fn Refund.grew_from(self, earlier: Refund) -> Bool {
     and earlier.pieces.is_prefix_of(@pieces)
 }
 
-// As a refund grows, nothing changes in its sale or its earlier pieces but the return fee.
+// A return fee changes nothing but what the buyer gets: not the shipping, the commission, or what
+// the seller pays or is left with. That holds as the fee rises from zero or from any other amount,
+// and as pieces are added.
 pub proof fn only_the_fee_changes(earlier: Refund, later: Refund) {
   require later.grew_from(earlier)
 
   claim earlier.sale.seller_goods == later.sale.seller_goods
   claim earlier.sale.seller_shipping == later.sale.seller_shipping
+  claim earlier.sale.payout() == later.sale.payout()
   claim every at, piece in earlier.reversals() {
     piece == Reversal { ..later.reversals()[at], return_fee: piece.return_fee }
   }
 
+  spec whole = earlier.at_once()
+  claim if earlier.pieces == later.pieces {
+    whole == Reversal { ..later.at_once(), return_fee: whole.return_fee }
+  }
+
+  // Only one number is nearest, so the same terms convert to the same amounts.
   (sale, other) = (earlier.sale, later.sale)
   converts_one_way(sale.terms.rate, sale.terms.goods, sale.seller_goods, other.seller_goods)
   converts_one_way(
