@@ -22,6 +22,19 @@ CONDITIONS = [
     ("full_refund", 1),
 ]
 
+# A statement's columns, before any return fee.
+Reversal = collections.namedtuple(
+    "Reversal", "goods shipping to_buyer converted commission from_seller"
+)
+
+# What the old function books for a piece. `to_buyer` includes `shipping`.
+Booking = collections.namedtuple("Booking", "to_buyer from_seller commission shipping")
+
+# A payment or a correction.
+Amounts = collections.namedtuple("Amounts", "to_buyer from_seller")
+
+Row = collections.namedtuple("Row", "entry to_buyer from_seller overpaid")
+
 
 def exact(number):
     return Fraction(str(number))
@@ -53,47 +66,74 @@ def make_order(rng, buyer, seller, most_pieces, largest_piece):
 
 
 def at_once(order, needed, refunded):
-    """The columns of a statement, for a refund in one piece, before any return fee."""
+    """What a refund in one piece reverses."""
     places, rate = PLACES[order["seller_currency"]], exact(order["rate"])
     shipping = exact(order["shipping"]) if refunded >= needed * exact(order["goods"]) else 0
     goods = rounded(refunded * rate, places)
     converted = goods + rounded(shipping * rate, places)
     commission = rounded(goods * exact(order["commission_percent"]) / 100, places)
-    return [refunded, shipping, refunded + shipping, converted, commission, converted - commission]
+    return Reversal(
+        goods=refunded,
+        shipping=shipping,
+        to_buyer=refunded + shipping,
+        converted=converted,
+        commission=commission,
+        from_seller=converted - commission,
+    )
+
+
+def whole_sale(order):
+    """With a condition that's always met, a full refund undoes just what the sale did."""
+    return at_once(order, 0, exact(order["goods"]))
 
 
 def fees_taken(order, needed, pieces):
     """The return fee comes off the first piece. What would charge the buyer waits for the next."""
     taken, waiting, given = [], exact(order.get("return_fee", 0)), 0
     for refunded in itertools.accumulate(pieces):
-        gives = at_once(order, needed, refunded)[2] - given
+        gives = at_once(order, needed, refunded).to_buyer - given
         taken.append(min(waiting, gives))
         waiting, given = waiting - taken[-1], given + gives
     return taken
 
 
+def old_bookings(order, needed, pieces):
+    """The old function, which rounds each piece alone, and every amount to two places."""
+    rate, goods, shipping = (exact(order[name]) for name in ["rate", "goods", "shipping"])
+    bookings, refunded = [], 0
+    is_waiting = needed != NEVER  # Goods that round to nothing would meet any share.
+    for piece in (rounded(piece, 2) for piece in pieces):
+        refunded += piece
+        shipped = 0
+        if is_waiting and refunded >= needed * rounded(goods, 2):
+            shipped, is_waiting = rounded(shipping, 2), False
+        converted = rounded(piece * rate, 2)
+        commission = rounded(converted * exact(order["commission_percent"]) / 100, 2)
+        from_seller = converted - commission + rounded(shipped * rate, 2)
+        bookings.append(Booking(piece + shipped, from_seller, commission, shipped))
+    return bookings
+
+
 def old_harms(order, needed, pieces):
     """How much of each harm the old function does on these pieces."""
-    rate, goods, shipping = (exact(order[name]) for name in ["rate", "goods", "shipping"])
-    seen = [rounded(piece, 2) for piece in pieces]
-    converted = [rounded(piece * rate, 2) for piece in seen]
-    commission = sum(rounded(c * exact(order["commission_percent"]) / 100, 2) for c in converted)
-    met = [n for n in range(1, len(seen) + 1) if sum(seen[:n]) >= needed * rounded(goods, 2)]
-    if needed == NEVER:
-        met = []  # Goods that round to nothing would meet any share.
-    shipped = rounded(shipping, 2) if met else 0
-
-    _, shipping_owed, to_buyer, _, _, from_seller = at_once(order, needed, sum(pieces))
-    seller = from_seller - (sum(converted) + rounded(shipped * rate, 2) - commission)
-    buyer = sum(seen) + shipped - (to_buyer - sum(fees_taken(order, needed, pieces)))
+    bookings = old_bookings(order, needed, pieces)
+    booked = Booking(*map(sum, zip(*bookings)))
+    owed = at_once(order, needed, sum(pieces))
+    seller_gain = owed.from_seller - booked.from_seller
+    buyer_gain = booked.to_buyer - (owed.to_buyer - sum(fees_taken(order, needed, pieces)))
+    early_shipping = sum(
+        booking.shipping
+        for booking, refunded in zip(bookings, itertools.accumulate(pieces))
+        if refunded < needed * exact(order["goods"])
+    )
     return {
-        "seller gains": seller,
-        "seller loses": -seller,
-        "buyer gains": buyer,
-        "buyer loses": -buyer,
-        "commission over-returned": commission - at_once(order, needed, goods)[4],
-        "shipping refunded early": shipped if met and sum(pieces[: met[0]]) < needed * goods else 0,
-        "shipping not refunded": 0 if shipped else shipping_owed,
+        "seller gains": seller_gain,
+        "seller loses": -seller_gain,
+        "buyer gains": buyer_gain,
+        "buyer loses": -buyer_gain,
+        "commission over-returned": booked.commission - whole_sale(order).commission,
+        "shipping refunded early": early_shipping,
+        "shipping not refunded": 0 if booked.shipping else owed.shipping,
     }
 
 
@@ -125,28 +165,33 @@ def check_heading(order, text):
     assert numbers(text.splitlines()[0]) == expected, text
 
 
+def read_line(line, has_fee):
+    """A statement's line as it would be with no return fee, and the fee that it shows."""
+    goods, shipping, *rest = (exact(cell) for cell in line.split()[1:])
+    fee, to_buyer, *sellers = rest if has_fee else [0, *rest]
+    assert to_buyer >= 0, line
+    return Reversal(goods, shipping, to_buyer + fee, *sellers), fee
+
+
 def check_statement(order, needed, text):
-    *rows, total = [[exact(cell) for cell in line.split()[1:]] for line in text.splitlines()[3:-2]]
-    assert [row[0] for row in rows] == [exact(piece) for piece in order["refund"]], text
     has_fee = order.get("return_fee", 0) > 0
     assert ("return fee" in text) == has_fee, text
-    if has_fee:
-        fees = fees_taken(order, needed, [row[0] for row in rows])
-        for row, fee in zip([*rows, total], [*fees, sum(fees)]):
-            assert row.pop(2) == fee and row[2] >= 0, text
-            row[2] += fee  # With the fee put back, the statement is that of an order with none.
+    lines = [read_line(line, has_fee) for line in text.splitlines()[3:-2]]
+    *rows, total = (reversal for reversal, _ in lines)
+    pieces = [exact(piece) for piece in order["refund"]]
+    assert [row.goods for row in rows] == pieces, text
+    fees = fees_taken(order, needed, pieces)
+    assert [fee for _, fee in lines] == [*fees, sum(fees)], text
 
     for count in range(1, len(rows) + 1):
-        sums = [sum(column) for column in zip(*rows[:count])]
-        assert sums == at_once(order, needed, sums[0]), text
+        sums = Reversal(*map(sum, zip(*rows[:count])))
+        assert sums == at_once(order, needed, sums.goods), text
     assert total == sums, text
 
-    # With a condition that's always met, a full refund undoes just what the sale did.
-    *_, commission, proceeds = at_once(order, 0, exact(order["goods"]))
-    kept_fees = exact(order["kept_fees"])
-    paid = proceeds - kept_fees
-    balance = " ".join(text.splitlines()[-2:])
-    assert numbers(balance) == [paid, paid - total[5], commission - total[4], kept_fees], text
+    sale, kept_fees = whole_sale(order), exact(order["kept_fees"])
+    paid = sale.from_seller - kept_fees
+    balance = [paid, paid - total.from_seller, sale.commission - total.commission, kept_fees]
+    assert numbers(" ".join(text.splitlines()[-2:])) == balance, text
 
 
 def check_outcomes(order, needed, text):
@@ -154,7 +199,8 @@ def check_outcomes(order, needed, text):
     pieces = [exact(piece) for piece in order["refund"]]
     _, new, whole, given, *_ = text.splitlines()
     owed = at_once(order, needed, sum(pieces))
-    assert numbers(new) == [owed[2] - sum(fees_taken(order, needed, pieces)), owed[5]], text
+    fee = sum(fees_taken(order, needed, pieces))
+    assert numbers(new) == [owed.to_buyer - fee, owed.from_seller], text
     for line, split in [(whole, [sum(pieces)]), (given, pieces)]:
         listed = re.findall(r"([a-z][a-z -]*) ([\d.]+) ([A-Z]{3})", line)
         sizes = {harm: exact(size) for harm, size, _ in listed}
@@ -211,12 +257,21 @@ def check_threshold(order, needed, text, findings):
 
 def payments(order, needed):
     """What each piece comes to for the buyer and the seller."""
-    totals, pieces = [(0, 0)], [exact(piece) for piece in order["refund"]]
+    totals, pieces = [Amounts(0, 0)], [exact(piece) for piece in order["refund"]]
     for refunded in itertools.accumulate(pieces):
         owed = at_once(order, needed, refunded)
-        totals.append((owed[2], owed[5]))
+        totals.append(Amounts(owed.to_buyer, owed.from_seller))
     steps = zip(itertools.pairwise(totals), fees_taken(order, needed, pieces))
-    return [(b[0] - a[0] - fee, b[1] - a[1]) for (a, b), fee in steps]
+    return [
+        Amounts(after.to_buyer - before.to_buyer - fee, after.from_seller - before.from_seller)
+        for (before, after), fee in steps
+    ]
+
+
+def old_payments(order, needed):
+    """What the old function books for each piece, for the buyer and the seller."""
+    bookings = old_bookings(order, needed, [exact(piece) for piece in order["refund"]])
+    return [Amounts(booking.to_buyer, booking.from_seller) for booking in bookings]
 
 
 def shown(amount, code):
@@ -230,7 +285,7 @@ def as_json(amounts):
 
 
 def from_json(entries):
-    return [(exact(entry["to_buyer"]), exact(entry["from_seller"])) for entry in entries]
+    return [Amounts(exact(entry["to_buyer"]), exact(entry["from_seller"])) for entry in entries]
 
 
 def money(order, amounts):
@@ -290,21 +345,6 @@ def check_payments(rng, orders, condition):
     return bool(refusals)
 
 
-def old_payments(order, needed):
-    """What the old function books for each piece, for the buyer and the seller."""
-    rate, goods, shipping = (exact(order[name]) for name in ["rate", "goods", "shipping"])
-    booked, refunded, is_waiting = [], 0, needed != NEVER
-    for piece in (rounded(exact(piece), 2) for piece in order["refund"]):
-        refunded += piece
-        shipped = 0
-        if is_waiting and refunded >= needed * rounded(goods, 2):
-            shipped, is_waiting = rounded(shipping, 2), False
-        converted = rounded(piece * rate, 2)
-        commission = rounded(converted * exact(order["commission_percent"]) / 100, 2)
-        booked.append((piece + shipped, converted - commission + rounded(shipped * rate, 2)))
-    return booked
-
-
 def before_fee(order, needed):
     """What the new function and the old one give each piece, with no return fee."""
     return zip(payments(order | {"return_fee": 0}, needed), old_payments(order, needed))
@@ -313,7 +353,7 @@ def before_fee(order, needed):
 def less_some_fee(rng, order, amounts):
     fee = exact(order.get("return_fee", 0))
     taken = rng.choice([0, fee, rounded(fee / 3, places_of(order)[0])])
-    return max(amounts[0] - taken, 0), amounts[1]
+    return Amounts(max(amounts.to_buyer - taken, 0), amounts.from_seller)
 
 
 def partly_paid(rng, order, condition):
@@ -349,9 +389,10 @@ def places_of(order):
 
 def correction_limits(order):
     """The least and the most that corrections can add up to, for the buyer and for the seller."""
-    sale = at_once(order, 0, exact(order["goods"]))[2:4]
+    sale, paid = whole_sale(order), from_json(order["paid"])
+    most = Amounts(to_buyer=sale.to_buyer, from_seller=sale.converted)
     return [
-        (-rounded(sum(payment[side] for payment in from_json(order["paid"])), places), sale[side])
+        (-rounded(sum(payment[side] for payment in paid), places), most[side])
         for side, places in enumerate(places_of(order))
     ]
 
@@ -374,18 +415,17 @@ def mistyped(rng, order):
 
 
 def rows_due(order, needed):
-    """Each row's entry, to_buyer, from_seller and overpaid."""
     pieces, paid = payments(order, needed), from_json(order["paid"])
-    rows = [(n, *amounts, 0) for n, amounts in enumerate(pieces, 1) if n > len(paid)]
+    rows = [Row(n, *amounts, 0) for n, amounts in enumerate(pieces, 1) if n > len(paid)]
     buyer, seller = (
         sum(piece[side] for piece in pieces[: len(paid)])
         - rounded(sum(payment[side] for payment in paid), PLACES[order[currency]])
         - sum(booked[side] for booked in from_json(order["corrections"]))
         for side, currency in enumerate(["buyer_currency", "seller_currency"])
     )
-    overpaid = max(-buyer - sum(row[1] for row in rows), 0)
+    overpaid = max(-buyer - sum(row.to_buyer for row in rows), 0)
     correction = (buyer + overpaid, seller, overpaid)
-    return rows + [("correction", *correction)] * any(correction)
+    return rows + [Row("correction", *correction)] * any(correction)
 
 
 def harmless(name):
@@ -423,18 +463,21 @@ def check_sheets(orders, condition):
     return all_rows
 
 
+def with_rows_recorded(order, rows):
+    paid, corrections = [], []
+    for row in rows:
+        (corrections if row.entry == "correction" else paid).append((row.to_buyer, row.from_seller))
+    return order | {
+        "paid": order["paid"] + as_json(paid),
+        "corrections": order["corrections"] + as_json(corrections),
+    }
+
+
 def check_round(orders, condition):
     """Reconciles, records the rows and reconciles again. Returns how many buyers stay overpaid."""
-    recorded = [
-        order | {
-            "paid": order["paid"] + as_json(row[1:3] for row in rows if row[0] != "correction"),
-            "corrections": order["corrections"]
-            + as_json(row[1:3] for row in rows if row[0] == "correction"),
-        }
-        for order, rows in zip(orders, check_sheets(orders, condition))
-    ]
+    recorded = list(map(with_rows_recorded, orders, check_sheets(orders, condition)))
     left = [row for rows in check_sheets(recorded, condition) for row in rows]
-    assert all(row[:3] == ("correction", 0, 0) for row in left), recorded
+    assert all(row == Row("correction", 0, 0, row.overpaid) for row in left), recorded
     return len(left)
 
 
@@ -448,7 +491,10 @@ def check_edits(orders, condition):
         refusals += [
             refusal(order, number, was, now)
             for number, (was, now, both) in enumerate(each, 1)
-            if not any(was[1] == seller and 0 <= buyer - was[0] <= fee for buyer, seller in both)
+            if not any(
+                was.from_seller == full.from_seller and 0 <= full.to_buyer - was.to_buyer <= fee
+                for full in both
+            )
         ]
 
     refusals += [message for order in orders for message in correction_refusals(order)]
