@@ -10,10 +10,10 @@ pub fn heading(order: Order) -> Text {
   // Direction marks and line separators could disturb a statement too.
   id = printf.replace_control_chars(names.escaped(order.id))
   rate = order.rate.text().without_trailing_zeros()
-  refunded = order.buyer_currency.format(order.refund.total)
-  goods = order.buyer_currency.format(order.refund.sale.terms.goods)
-  "Order {id}: {refunded} of {goods} {order.buyer_currency} refunded,"
-    + " at {rate} {order.seller_currency} per {order.buyer_currency}\n"
+  currency = order.buyer_currency
+  refunded = currency.format(order.refund.total)
+  goods = currency.format(order.refund.sale.terms.goods)
+  "Order {id}: {refunded} of {goods} {currency} refunded, at {rate} {order.seller_currency} per {currency}\n"
 }
 
 // The columns of amounts, from left to right.
@@ -39,20 +39,26 @@ fn Column.amount(self, reversal: Reversal) -> Int {
   }
 }
 
-fn Column.is_shown_for(self, order: Order) -> Bool {
-  self is not :return_fee or order.refund.sale.terms.return_fee > 0
+const columns_without_fee = Column.all.filter(column => column is not :return_fee)
+
+// The label is on the left. Any alignment past a statement's last column is ignored.
+const alignments = [Align.left] + List.filled(Column.all.size, Align.right)
+
+fn columns_of(order: Order) -> [Column] {
+  if order.refund.sale.terms.return_fee > 0 { Column.all } else { columns_without_fee }
 }
 
 pub fn text(order: Order) -> Text {
   // No statement contradicts what has been paid, or its later pieces could pay something twice.
   proved require all_explained(order, :exact)
 
-  columns = Column.all.filter(column => column.is_shown_for(order))
+  columns = columns_of(order)
   var rows: List<List<Text>> = [
     row("piece", columns, column => column.title),
     row("", columns, column => order.currency_of(column.in_currency_of).code),
   ]
 
+  rows.reserve(order.refund.pieces.size + 1)
   for at, reversal in order.refund.reversals() {
     rows.push(amounts_row(order, "{at + 1}", columns, reversal))
   }
@@ -60,7 +66,6 @@ pub fn text(order: Order) -> Text {
   total = order.refund.at_once()
   rows.push(amounts_row(order, "total", columns, total))
 
-  alignments = [Align.left] + List.filled(columns.size, Align.right)
   heading(order) + unicode.format_table(rows, alignments) + balance(order, total)
 }
 
@@ -70,7 +75,7 @@ fn amounts_row(order: Order, label: Str, columns: [Column], reversal: Reversal) 
   })
 }
 
-fn row(label: Str, columns: [Column], cell: fn(Column) -> Text) -> List<Text> {
+inline fn row(label: Str, columns: [Column], cell: fn(Column) -> Text) -> List<Text> {
   List.filled_by(1 + columns.size, at => if at == 0 { label } else { cell(columns[at - 1]) })
 }
 
@@ -80,6 +85,9 @@ fn balance(order: Order, total: Reversal) -> Text {
   left = order.seller_currency.format(sale.payout() - total.from_seller())
   commission = order.seller_currency.format(sale.commission - total.commission)
   kept_fees = order.seller_currency.format(sale.terms.kept_fees)
-  "The seller was paid {paid} {order.seller_currency}, and is left with {left}.\n"
-    + "The marketplace keeps {commission} of commission and {kept_fees} of other fees.\n"
+  """
+    The seller was paid {paid} {order.seller_currency}, and is left with {left}.
+    The marketplace keeps {commission} of commission and {kept_fees} of other fees.
+
+    """
 }
